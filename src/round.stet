@@ -1,0 +1,180 @@
+// The rules of one round. The real row is private to this module: until the round is over, the
+// screen can ask only for the human's view of it.
+import ./hats { Color, Row, Seat, Supply, Swap, count_worn, seat_count }
+import ./knowledge { Knowledge, View }
+
+// In each lap, everyone who hasn't named their hat has a turn, from the back to the front.
+pub const lap_count = 3
+
+pub type Lap = Int where 0 <= it < lap_count
+
+pub const points_by_lap: [Int; lap_count] = [5, 3, 2]
+pub const wrong_name_penalty = 4
+
+pub data Turn { lap: Lap, seat: Seat }
+pub type Move = name(Color) | pass | swap(Swap)
+
+// A move as everyone saw it. A hat is held up once it's named, so `worn` is no secret.
+pub type Event = named(said: Color, worn: Color) | passed | swapped(Swap)
+
+pub data Step { turn: Turn, event: Event, known_before: Knowledge }
+
+pub fn Step.points(self) -> Int {
+  match @event {
+    :named(said, worn) if said == worn => points_by_lap[@turn.lap]
+    :named(_, _) => -wrong_name_penalty
+    :passed | :swapped(_) => 0
+  }
+}
+
+// Why a swap isn't allowed.
+pub type Refusal = swap_used | hat_named(Seat)
+
+pub type Round {
+  pub readonly supply: Supply,
+  pub readonly human: Seat,
+  pub readonly knowledge: Knowledge,
+  pub readonly steps: List<Step> = [],
+  pub readonly turn: Turn? = Turn { lap: 0, seat: 0 },  // This is none once the round is over.
+  dealt: Row,
+  row: Row,
+}
+  // The real arrangement is never ruled out.
+  claim @knowledge.rows.has(@row)
+  // There are always as many hats of each color as were dealt.
+  claim every color: Color { count_worn(@row, color) == count_worn(@dealt, color) }
+  // No computer player ever names the wrong color.
+  claim every step in @steps {
+    if step.turn.seat != @human and step.event is :named(said, worn) { said == worn }
+  }
+
+pub fn Round.new(supply: Supply, dealt: Row, human: Seat) -> Round {
+  require supply.allows(dealt)
+
+  Round { supply, human, knowledge: Knowledge(supply), dealt, row: dealt }
+}
+
+pub fn Round.human_view(self) -> View {
+  claim every seat: Seat {
+    if not @knowledge.seen[@human][seat] { result[seat] is none }
+  }
+
+  @knowledge.view(@human, @row)
+}
+
+pub fn Round.dealt_row(self) -> Row {
+  require @turn is none
+
+  @dealt
+}
+
+// Returns the color that was held up, if the seat's player has named their hat.
+pub fn Round.shown_hat(self, seat: Seat) -> Color? { shown_in(@steps, seat) }
+
+fn shown_in(steps: [Step], seat: Seat) -> Color? {
+  for step in steps {
+    if step.turn.seat == seat and step.event is :named(_, worn) { return worn }
+  }
+
+  none
+}
+
+pub fn Round.has_swapped(self, seat: Seat) -> Bool {
+  @steps.any(step => step.turn.seat == seat and step.event is :swapped(_))
+}
+
+pub fn Round.points(self, seat: Seat) -> Int {
+  @steps.sum(step => if step.turn.seat == seat { step.points() } else { 0 })
+}
+
+// Each player has one swap in a round, and a hat that's been named stays where it is.
+pub fn Round.refusal(self, player: Seat, swap: Swap) -> Refusal? {
+  if @has_swapped(player) { return :swap_used }
+  if @shown_hat(swap.rear) is not none { return :hat_named(swap.rear) }
+  if @shown_hat(swap.front) is not none { return :hat_named(swap.front) }
+  none
+}
+
+// The human may bluff, guess or overlook a deduction, so nobody reads anything into their choice.
+pub fn Round.play_human(edit self, move: Move) {
+  require @turn is some(turn) and turn.seat == @human
+  claim if fails { identical(self, old self) }
+
+  if move is :swap(swap) and @refusal(@human, swap) is some(refusal) { fail refusal }
+  @play(move, heard: @knowledge)
+}
+
+// A computer player names its hat if it's certain. Otherwise it orders `swap`, or passes if that's
+// none. Everyone knows this, and so learns whether it was certain.
+pub fn Round.play_computer(edit self, swap: Swap?) {
+  require @turn is some(turn) and turn.seat != @human
+  require if @turn is some(turn) and swap is some(wanted) { @refusal(turn.seat, wanted) is none }
+
+  claim @steps.size == (old @steps).size + 1 and @steps.last()?.turn == old @turn
+
+  // It names a color exactly when every arrangement that fits its view gives it that color.
+  claim if old @turn is some(turn) {
+    every color: Color {
+      (@steps.last()?.event is some(:named(said, _)) and said == color)
+        == every row in old @knowledge.rows {
+          if (old self).looks_real_to(turn.seat, row) { row[turn.seat] == color }
+        }
+    }
+  }
+
+  seat = @current_turn().seat
+  certainty = @knowledge.deduce(seat, @knowledge.view(seat, @row))
+  var heard = @knowledge
+  heard.hear(seat, certainty)
+  move: Move = match (certainty, swap) {
+    (some(color), _) => :name(color)
+    (none, some(wanted)) => :swap(wanted)
+    (none, none) => :pass
+  }
+
+  @play(move, heard)
+}
+
+// True if the row matches the real one at every hat that the watcher has seen.
+spec fn Round.looks_real_to(self, watcher: Seat, row: Row) -> Bool {
+  every seat: Seat {
+    if @knowledge.seen[watcher][seat] { row[seat] == @row[seat] }
+  }
+}
+
+fn Round.current_turn(self) -> Turn { @turn else panic("the round is over") }
+
+// `heard` is what everyone knows once they've heard the move, but before it's carried out.
+fn Round.play(edit self, move: Move, take heard: Knowledge) {
+  proved require heard.rows.has(@row)
+  proved require if @turn is some(turn) and turn.seat != @human and move is :name(said) {
+    said == @row[turn.seat]
+  }
+
+  turn = @current_turn()
+  known_before = replace(edit @knowledge, heard)
+  event: Event = match move {
+    :name(said) => {
+      @knowledge.show(turn.seat, @row[turn.seat])
+      :named(said, @row[turn.seat])
+    }
+    :swap(swap) => {
+      @row = swap.applied_to(@row)
+      @knowledge.follow(swap)
+      :swapped(swap)
+    }
+    :pass => :passed
+  }
+
+  @steps.push(Step { turn, event, known_before })
+  @turn = turn_after(turn, @steps)
+}
+
+fn turn_after(last: Turn, steps: [Step]) -> Turn? {
+  for position in last.lap * seat_count + last.seat + 1..lap_count * seat_count {
+    turn = Turn { lap: position / seat_count, seat: position % seat_count }
+    if shown_in(steps, turn.seat) is none { return turn }
+  }
+
+  none
+}

@@ -1,0 +1,66 @@
+// The back player sees two of each color, so their silence gives every other hat away.
+fn even_round(human: Seat) -> Round {
+  Round(Supply { red: 3, blue: 3 }, [:red, :red, :blue, :blue, :red], human)
+}
+
+fn Round.run_computers(edit self) {
+  while @turn is some(turn) and turn.seat != @human { @play_computer(none) }
+}
+
+fn Round.scores(self) -> List<Int> { List.filled_by(seat_count, seat => @points(seat)) }
+
+test "computers name their hats once a silence makes them certain" {
+  var round = even_round(human: 4)
+  round.run_computers()
+  expect round.steps.map(step => step.event)
+    == [:passed, :named(:red, :red), :named(:blue, :blue), :named(:blue, :blue)]
+}
+
+test "a certain computer names its hat though it had a swap in mind" {
+  var round = even_round(human: 4)
+  round.play_computer(none)
+  round.play_computer(Swap { rear: 2, front: 3 })
+  expect round.steps[1].event == :named(:red, :red)
+}
+
+test "a right name scores less in each lap, and a wrong one costs points" {
+  (passes, points) = each((0, 5), (1, 3), (2, 2))
+  (said, expected) = each((Color.red, points), (Color.blue, -4))
+  var round = even_round(human: 4)
+  round.run_computers()
+  for _ in 0..passes {
+    round.play_human(:pass)
+    round.run_computers()
+  }
+
+  round.play_human(:name(said))
+  round.run_computers()
+  expect round.turn is none
+  expect round.shown_hat(4) == :red
+  expect round.scores() == [0, 5, 5, 5, expected]
+}
+
+test "the human's silence tells nobody anything, and the round ends after three laps" {
+  var round = even_round(human: 0)
+  for _ in 0..3 {
+    known = round.knowledge
+    round.play_human(:pass)
+    expect round.knowledge == known
+    round.run_computers()
+  }
+
+  expect round.turn is none
+  expect round.points(0) == 0
+}
+
+test "a player has one swap, and can't move a hat that's been named" {
+  var round = even_round(human: 2)
+  round.run_computers()
+  expect round.play_human(:swap(Swap { rear: 1, front: 3 })) fails :hat_named(1)
+  expect round.play_human(:swap(Swap { rear: 0, front: 1 })) fails :hat_named(1)
+  round.play_human(:swap(Swap { rear: 2, front: 4 }))
+  expect round.human_view() == [none, none, :red, :blue, :blue]
+
+  round.run_computers()
+  expect round.play_human(:swap(Swap { rear: 0, front: 2 })) fails :swap_used
+}
