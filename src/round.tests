@@ -1,3 +1,6 @@
+import random
+import ./model { Model }
+
 // The back player sees two of each color, so their silence gives every other hat away.
 fn even_round(human: Seat) -> Round {
   Round(Supply { red: 3, blue: 3 }, [:red, :red, :blue, :blue, :red], human)
@@ -63,4 +66,58 @@ test "a player has one swap, and can't move a hat that's been named" {
 
   round.run_computers()
   expect round.play_human(:swap(Swap { rear: 0, front: 2 })) fails :swap_used
+}
+
+// Picks a swap that's allowed, or none.
+fn any_swap(round: Round, player: Seat, edit rng: random.Rng) -> Swap? {
+  a = rng.below(5)
+  b = rng.below(5)
+  if a == b { return none }
+  swap = Swap { rear: min(a, b), front: max(a, b) }
+  if round.refusal(player, swap) is none { swap } else { none }
+}
+
+test "rounds of random moves match the model at every step" (seed: u64, human: Seat) {
+  var rng = random.new(seed)
+  supply = Supply {
+    red: u8(rng.between(3, 5)),
+    blue: u8(rng.between(2, 3)),
+    green: u8(rng.between(0, 2)),
+  }
+
+  dealt = supply.deal(edit rng)
+  var round = Round(supply, dealt, human), model = Model(supply, dealt)
+  while round.turn is some(turn) {
+    seat = turn.seat
+    swap = if rng.chance(0.5) { any_swap(round, seat, edit rng) } else { none }
+    quiet: Event = if swap is some(wanted) { :swapped(wanted) } else { :passed }
+    worn = model.row()[seat]
+    var expected = quiet
+    if seat != human {
+      if model.colors(seat).size == 1 { expected = :named(worn, worn) }
+      model.computer_speaks(seat)
+      round.play_computer(swap)
+    } else if rng.chance(0.3) {
+      guess = Color.all[rng.below(3)]
+      expected = :named(guess, worn)
+      round.play_human(:name(guess))
+    } else {
+      round.play_human(if swap is some(wanted) { :swap(wanted) } else { :pass })
+    }
+
+    match expected {
+      :named(_, _) => model.hold_up(seat)
+      :swapped(made) => model.trade(made.rear, made.front)
+      :passed => {}
+    }
+
+    expect round.steps.last()?.event == expected
+    expect round.row == model.row()
+    expect Set.of(round.knowledge.rows) == model.rows()
+    for player in 0..seat_count {
+      view = round.knowledge.view(player, round.row)
+      colors = Color.all.filter(color => round.knowledge.could_wear(player, view, color))
+      expect Set.of(colors) == model.colors(player)
+    }
+  }
 }

@@ -1,0 +1,72 @@
+// A slow model of who knows what, written from the spec's words. It shares only types with the
+// program. Each world keeps a diary of all that each player has seen in it, and a player can't tell
+// two worlds apart if their diaries match.
+import ./hats { Color, Row, Supply }
+
+data World { row: Row, diaries: List<List<Color>> }
+
+fn World.look_ahead(edit self) {
+  for seat in 0..5 { @diaries[seat].extend(@row[seat + 1..]) }
+}
+
+pub type Model { worlds: List<World>, real: World }
+
+fn new_world(row: Row) -> World {
+  var world = World { row, diaries: List.filled(5, List<Color>()) }
+  world.look_ahead()
+  world
+}
+
+// Adds each way to finish a deal from the hats that are left in the box.
+fn add_deals(edit rows: Set<Row>, drawn: [Color], box: [Color]) {
+  if drawn is [a, b, c, d, e] {
+    rows.add([a, b, c, d, e])
+    return
+  }
+
+  for color in Color.all {
+    at = box.find(color) else continue
+    add_deals(edit rows, drawn + [color], box[..at] + box[at + 1..])
+  }
+}
+
+pub fn Model.new(supply: Supply, dealt: Row) -> Model {
+  var box = List<Color>(), rows = Set<Row>()
+  box.grow_by(supply.red, :red)
+  box.grow_by(supply.blue, :blue)
+  box.grow_by(supply.green, :green)
+  add_deals(edit rows, [], box)
+  Model { worlds: rows.map(row => new_world(row)), real: new_world(dealt) }
+}
+
+fn Model.colors_in(self, world: World, seat: Int) -> Set<Color> {
+  alike = @worlds.filter(other => other.diaries[seat] == world.diaries[seat])
+  Set.of(alike.map(other => other.row[seat]))
+}
+
+pub fn Model.row(self) -> Row { @real.row }
+pub fn Model.rows(self) -> Set<Row> { Set.of(@worlds.map(world => world.row)) }
+
+// The colors that the seat's hat could be, for all that its wearer knows.
+pub fn Model.colors(self, seat: Int) -> Set<Color> { @colors_in(@real, seat) }
+
+// A computer player lets on whether it's certain.
+pub fn Model.computer_speaks(edit self, seat: Int) {
+  is_certain = @colors(seat).size == 1
+  @worlds = @worlds.filter(world => (@colors_in(world, seat).size == 1) == is_certain)
+}
+
+pub fn Model.hold_up(edit self, seat: Int) {
+  color = @real.row[seat]
+  @worlds.retain(world => world.row[seat] == color)
+}
+
+pub fn Model.trade(edit self, a: Int, b: Int) {
+  for edit world in @worlds {
+    world.row.swap(a, b)
+    world.look_ahead()
+  }
+
+  @real.row.swap(a, b)
+  @real.look_ahead()
+}
