@@ -9,7 +9,7 @@ pub const lap_count = 3
 pub type Lap = Int where 0 <= it < lap_count
 
 pub const points_by_lap: [Int; lap_count] = [5, 3, 2]
-pub const wrong_name_penalty = 4
+pub const wrong_name_penalty = 5  // So that a coin toss never pays.
 
 pub data Turn { lap: Lap, seat: Seat }
 pub type Move = name(Color) | pass | swap(Swap)
@@ -108,7 +108,9 @@ pub fn Round.play_human(edit self, move: Move) {
 // none. Everyone knows this, and so learns whether it was certain.
 pub fn Round.play_computer(edit self, swap: Swap?) {
   require @turn is some(turn) and turn.seat != @human
-  require if @turn is some(turn) and swap is some(wanted) { @refusal(turn.seat, wanted) is none }
+  proved require if @turn is some(turn) and swap is some(wanted) {
+    @refusal(turn.seat, wanted) is none
+  }
 
   claim @steps.size == (old @steps).size + 1 and @steps.last()?.turn == old @turn
 

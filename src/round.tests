@@ -28,7 +28,7 @@ test "a certain computer names its hat though it had a swap in mind" {
 
 test "a right name scores less in each lap, and a wrong one costs points" {
   (passes, points) = each((0, 5), (1, 3), (2, 2))
-  (said, expected) = each((Color.red, points), (Color.blue, -4))
+  (said, expected) = each((Color.red, points), (Color.blue, -5))
   var round = even_round(human: 4)
   round.run_computers()
   for _ in 0..passes {

@@ -1,0 +1,88 @@
+// A game of five rounds: who stands where, the supply for each round, and the running score.
+import random
+import ./hats { Seat, Supply, seat_count }
+import ./round { Round }
+import ./tactics
+
+// `haste` is the chance that a computer player is willing to spend its swap in the first lap.
+// They're listed as they stand in the first round, from the back.
+pub table Player | title: Str | haste: F64 {
+  ada            | "Ada"      | 0.15
+  basil          | "Basil"    | 0.6
+  you            | "You"      | 0.0
+  cleo           | "Cleo"     | 0.45
+  dev            | "Dev"      | 0.3
+}
+
+// There's a round for each seat, so that everyone stands in every place once.
+pub const round_count = seat_count
+
+pub type RoundIndex = Int where 0 <= it < round_count
+
+// Each leaves one or two hats in the box. With more, hardly anyone can deduce anything.
+const supplies: [Supply; round_count] = [
+  Supply { red: 3, blue: 3 },
+  Supply { red: 4, blue: 3 },
+  Supply { red: 4, blue: 2, green: 1 },
+  Supply { red: 3, blue: 2, green: 1 },
+  Supply { red: 2, blue: 2, green: 2 },
+]
+
+// Who stands where. After each round, the player at the back walks to the front.
+pub data Lineup { round_index: RoundIndex }
+
+pub fn Lineup.player(self, seat: Seat) -> Player { Player.all[(seat + @round_index) % seat_count] }
+
+pub fn Lineup.seat(self, player: Player) -> Seat {
+  claim @player(result) == player
+
+  (Int(player) - @round_index).floor_mod(seat_count)
+}
+
+pub type Game {
+  pub readonly lineup: Lineup,
+  pub round: Round,
+  seed: u64,
+  rng: random.Rng,
+  earlier_points: [Int; seat_count],  // By player, from the rounds before this one.
+}
+
+pub fn Game.new(seed: u64) -> Game { start_round(seed, 0, [0; seat_count]) }
+
+// Each round has a generator of its own, so a seed deals the same hats however the game is played.
+fn start_round(seed: u64, round_index: RoundIndex, earlier_points: [Int; seat_count]) -> Game {
+  var rng = random.stream(seed, round_index)
+  lineup = Lineup { round_index }
+  supply = supplies[round_index]
+  round = Round(supply, supply.deal(edit rng), human: lineup.seat(:you))
+  Game { lineup, round, seed, rng, earlier_points }
+}
+
+pub fn Game.is_last_round(self) -> Bool { @lineup.round_index == round_count - 1 }
+
+pub fn Game.next_round(edit self) {
+  require @round.turn is none, not @is_last_round()
+
+  var totals = [0; seat_count]
+  for player in Player.all { totals[Int(player)] = @total(player) }
+  self = start_round(@seed, @lineup.round_index + 1, totals)
+}
+
+// Plays until it's the human's turn, or the round is over.
+pub fn Game.play_computers(edit self) {
+  while @round.turn is some(turn) and turn.seat != @round.human {
+    is_willing = turn.lap > 0 or @rng.chance(@lineup.player(turn.seat).haste)
+    @round.play_computer(if is_willing { tactics.best_swap(@round, turn) } else { none })
+  }
+}
+
+pub fn Game.round_points(self, player: Player) -> Int { @round.points(@lineup.seat(player)) }
+
+pub fn Game.total(self, player: Player) -> Int {
+  @earlier_points[Int(player)] + @round_points(player)
+}
+
+// Returns everyone who has the highest total.
+pub fn Game.leaders(self) -> List<Player> {
+  Player.all.filter(player => Player.all.all(rival => @total(rival) <= @total(player)))
+}
