@@ -1,0 +1,37 @@
+// Reads what the human types on their turn.
+import ./game { Lineup, Player }
+import ./hats { Color, Seat, Swap }
+import ./round { Move }
+
+pub type Command = move(Move) | help | quit
+
+pub table Mistake | message: Str {
+  unknown         | "Type a color, pass, swap and two seats, help or quit."
+  bad_seats       | "A swap takes two seats from 1 to 5, or two players: swap 2 4, or swap me dev."
+  same_seat       | "A swap takes two different seats."
+}
+
+pub fn parse(line: Str, lineup: Lineup) -> Command {
+  lowered = line.lower_ascii()
+  match lowered.words().list() {
+    ["help"] | ["?"] => :help
+    ["quit"] => :quit
+    ["pass"] => :move(:pass)
+    ["swap", a, b] => :move(:swap(swap_of(parse_seat(a, lineup), parse_seat(b, lineup))))
+    ["swap", ..] => fail Mistake.bad_seats
+    ["name", word] | [word] => :move(:name(Color.from_name(word) else fail Mistake.unknown))
+    else => fail Mistake.unknown
+  }
+}
+
+fn parse_seat(word: Str, lineup: Lineup) -> Seat {
+  if word == "me" { return lineup.seat(:you) }
+  if Player.from_name(word) is some(player) { return lineup.seat(player) }
+  number = word.parse_digits(10) else fail Mistake.bad_seats
+  Seat.of(number - 1) else fail Mistake.bad_seats
+}
+
+fn swap_of(a: Seat, b: Seat) -> Swap {
+  if a == b { fail Mistake.same_seat }
+  Swap { rear: min(a, b), front: max(a, b) }
+}

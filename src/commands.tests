@@ -1,0 +1,26 @@
+const first = Lineup { round_index: 0 }
+
+expect parse("red", first) == :move(:name(:red))
+expect parse("  Name\tBLUE ", first) == :move(:name(:blue))
+expect parse("pass", first) == :move(:pass)
+expect parse("help", first) == :help
+expect parse("quit", first) == :quit
+expect parse("swap 5 1", first) == :move(:swap(Swap { rear: 0, front: 4 }))
+expect parse("swap me Dev", first) == :move(:swap(Swap { rear: 2, front: 4 }))
+expect parse("swap ada you", Lineup { round_index: 1 }) == :move(:swap(Swap { rear: 1, front: 4 }))
+expect parse("swap me 3", first) fails :same_seat
+
+test "a swap needs two real seats" {
+  line = each("swap", "swap 1", "swap 0 1", "swap 1 6", "swap -1 2", "swap 1 2 3", "swap 1 zed")
+  expect parse(line, first) fails :bad_seats
+  expect parse("swap 1 99999999999999999999", first) fails :bad_seats
+}
+
+test "anything else is unknown" {
+  expect parse(each("", "name", "purple", "red blue", "pass 1"), first) fails :unknown
+}
+
+test "no line makes it panic" (line: Text, lineup: Lineup) {
+  _ = parse(line, lineup) catch _ {}
+  _ = parse("swap 1 {line}", lineup) catch _ {}
+}
