@@ -24,6 +24,8 @@ pub fn Supply.count(self, color: Color) -> Int {
   }
 }
 
+pub fn Supply.colors(self) -> List<Color> { Color.all.filter(color => @count(color) > 0) }
+
 pub fn count_worn(row: Row, color: Color) -> Int { row.count(hat => hat == color) }
 
 pub fn Supply.allows(self, row: Row) -> Bool {

@@ -1,7 +1,9 @@
-// Whose Hat Is Mine, a game of deduction for the terminal.
+// Whose Hat Is Mine, a game of deduction for the terminal. Only this module reads and prints.
 import cli
-import random
-import ./hats { Supply }
+import io
+import ./commands
+import ./game { Game, Lineup }
+import ./screen
 
 // Work out the color of your own hat before four computer players work out theirs.
 data Options {
@@ -10,10 +12,89 @@ data Options {
 
 Options is cli.Cli { seed as "--seed N" }
 
+// The human typed quit, or their input ended.
+type Quit {}
+
+fn print_paragraph(text: Str) { Console.print("\n{text}") }
+
+fn read_line(edit input: io.Reader) -> Text {
+  line = input.read_line() else fail Quit {}
+  line.utf8_lossy()
+}
+
+// Asks until the human makes a move that's allowed.
+fn take_turn(edit game: Game, edit input: io.Reader) {
+  loop {
+    Console.print(screen.prompt(game))
+    line = read_line(edit input)
+    command = commands.parse(line, game.lineup) catch mistake {
+      Console.print(mistake.message)
+      continue
+    }
+
+    match command {
+      :quit => fail Quit {}
+      :help => print_paragraph("{screen.rules()}\n")
+      :move(move) => {
+        game.round.play_human(move) catch refusal {
+          Console.print(screen.refusal(refusal))
+          continue
+        }
+
+        return
+      }
+    }
+  }
+}
+
+fn play_round(edit game: Game, edit input: io.Reader) {
+  print_paragraph(screen.round_heading(game.lineup))
+  print_paragraph(screen.board(game))
+  print_paragraph(screen.lap_heading(0))
+  var steps_told = 0
+  loop {
+    game.play_computers()
+    for line in screen.news(game, steps_told) { Console.print(line) }
+    steps_told = game.round.steps.size
+    if game.round.turn is none { return }
+
+    // If nobody has moved, the board above is still current.
+    if steps_told > 0 { print_paragraph("{screen.board(game)}\n") }
+    take_turn(edit game, edit input)
+  }
+}
+
+fn wait_for_next_round(lineup: Lineup, edit input: io.Reader) {
+  print_paragraph("Press Enter for the next round.")
+  line = read_line(edit input)
+  command = commands.parse(line, lineup) catch _ { return }
+  if command is :quit { fail Quit {} }
+  if command is :help { print_paragraph(screen.rules()) }
+}
+
+fn play_game(seed: u64) {
+  Console.print("WHOSE HAT IS MINE  (seed {seed})")
+  print_paragraph(screen.rules())
+  var game = Game(seed), input = io.stdin()
+  loop {
+    play_round(edit game, edit input)
+    print_paragraph(screen.scores(game))
+    if game.is_last_round() { break }
+    wait_for_next_round(game.lineup, edit input)
+    game.next_round()
+  }
+
+  print_paragraph(screen.verdict(game.leaders()))
+}
+
 fn main() -> u8 {
   options = cli.read<Options>("hats") catch e { return cli.report(e) }
-  var rng = random.new(options.seed else u64(Random.below(1_000_000)))
-  row = Supply { red: 3, blue: 3 }.deal(edit rng)
-  Console.print(row.map(color => color.name).join(" "))
+  play_game(options.seed else u64(Random.below(1_000_000))) catch e {
+    match e {
+      Quit(_) => print_paragraph("You leave the game unfinished. Goodbye!")
+      io.Error(reason) => return io.report(2, "hats: {reason}")
+    }
+  }
+
   0
 }

@@ -3,8 +3,59 @@ import server/scenarios { run_command }
 
 fn with_game(scene: fn()) { scenarios.run(main, autostart: false, scene) }
 
-test "a seed repeats a game" with scenarios {
-  with_game(() => { expect run_command("--seed 7") == run_command("--seed 7") })
+// Plays with seed 7, whose first deal is red, blue, red, blue, red. Returns what's printed.
+fn play(input: Str) -> Text {
+  outcome = run_command("--seed 7", input: input)
+  expect outcome.exit_code == 0 and outcome.stderr == ""
+  outcome.stdout
+}
+
+const goodbye = "\nYou leave the game unfinished. Goodbye!\n"
+
+test "a whole game has five rounds and a verdict, and its seed repeats it" with scenarios {
+  with_game(() => {
+    input = "red\n\n".repeat(5)
+    output = play(input)
+    expect output.count("=== Round") == 5
+    expect output.count("You name red.") == 5
+    expect output.ends_with("\nIt's a tie between Ada and Cleo.\n")
+    expect output == play(input)
+  })
+}
+
+test "a game without a seed says which one repeats it" with scenarios {
+  with_game(() => {
+    output = run_command("", input: "pass\n").stdout
+    seed = output.lines()[0].trim_prefix("WHOSE HAT IS MINE  (seed ").trim_suffix(")")
+    expect run_command("--seed {seed}", input: "pass\n").stdout == output
+  })
+}
+
+test "a slip, or a call for help, costs neither the turn nor points" with scenarios {
+  with_game(() => {
+    output = play("\nmauve\ngreen\nswap 2 4\nswap 9 1\nhelp\nred\n")
+    expect output.count("Type a color, pass") == 2
+    expect output.contains("There are no green hats in this round.")
+    expect output.contains("Hat 2 has been named, so it stays where it is.")
+    expect output.contains("A swap takes two seats from 1 to 5")
+    expect output.count("Five people stand in a line") == 2
+    expect output.contains("   3. You name red. Right! +5\n")
+  })
+}
+
+test "a second swap is refused" with scenarios {
+  with_game(() => {
+    expect play("swap me dev\nswap 1 3\n").contains("You've used your swap for this round.")
+  })
+}
+
+test "quit, or the end of the input, stops the game on a turn or between rounds" with scenarios {
+  with_game(() => {
+    for input in ["", "quit\nred\n\n", "red\n", "red\nquit\nred\n"] {
+      output = play(input)
+      expect output.ends_with(goodbye) and not output.contains("Round 2")
+    }
+  })
 }
 
 test "a wrong option exits with 2" with scenarios {

@@ -27,8 +27,8 @@ pub fn Step.points(self) -> Int {
   }
 }
 
-// Why a swap isn't allowed.
-pub type Refusal = swap_used | hat_named(Seat)
+// Why a move isn't allowed.
+pub type Refusal = swap_used | hat_named(Seat) | not_in_supply(Color)
 
 pub type Round {
   pub readonly supply: Supply,
@@ -101,6 +101,7 @@ pub fn Round.play_human(edit self, move: Move) {
   claim if fails { identical(self, old self) }
 
   if move is :swap(swap) and @refusal(@human, swap) is some(refusal) { fail refusal }
+  if move is :name(color) and @supply.count(color) == 0 { fail Refusal.not_in_supply(color) }
   @play(move, heard: @knowledge)
 }
 

@@ -68,6 +68,12 @@ test "a player has one swap, and can't move a hat that's been named" {
   expect round.play_human(:swap(Swap { rear: 0, front: 2 })) fails :swap_used
 }
 
+test "naming a color that isn't in the supply is refused as a slip" {
+  var round = even_round(human: 0)
+  expect round.play_human(:name(:green)) fails :not_in_supply(:green)
+  expect round.steps.is_empty()
+}
+
 // Picks a swap that's allowed, or none.
 fn any_swap(round: Round, player: Seat, edit rng: random.Rng) -> Swap? {
   a = rng.below(5)
@@ -98,7 +104,7 @@ test "rounds of random moves match the model at every step" (seed: u64, human: S
       model.computer_speaks(seat)
       round.play_computer(swap)
     } else if rng.chance(0.3) {
-      guess = Color.all[rng.below(3)]
+      guess = rng.choice(supply.colors()) else panic("the supply is empty")
       expected = :named(guess, worn)
       round.play_human(:name(guess))
     } else {

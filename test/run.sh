@@ -3,3 +3,15 @@
 set -eu
 
 "$PROGRAM" --help | grep -q -- --seed
+
+# Whole games, with a player who tries everything in turn.
+moves=$(printf 'swap 1 3\npass\nswap me 5\nswap 2 4\npass\nblue\ngreen')
+for seed in $(seq 1 50) 18446744073709551615; do
+  yes "$moves" | "$PROGRAM" --seed "$seed" > out
+  tail -n 1 out | grep -Eq "wins\.|You win!|It's a tie"
+done
+
+# A huge line, and one that isn't UTF-8, are only slips.
+{ head -c 10000000 /dev/zero | tr '\0' x; printf '\n\377\376\nred\n'; } | "$PROGRAM" --seed 7 > out
+test "$(grep -c '^Type a color' out)" = 2
+grep -q 'You name red. Right' out
