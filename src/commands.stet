@@ -1,9 +1,12 @@
-// Reads what the human types on their turn.
+// Reads what the human types.
 import ./game { Lineup, Player }
 import ./hats { Color, Seat, Swap }
 import ./round { Move }
 
 pub type Command = move(Move) | help | quit
+
+// What the human may ask for when a round is over.
+pub type BreakCommand = go_on | why | help | quit
 
 pub table Mistake | message: Str {
   unknown         | "Type a color, pass, swap and two seats, help or quit."
@@ -21,6 +24,16 @@ pub fn parse(line: Str, lineup: Lineup) -> Command {
     ["swap", ..] => fail Mistake.bad_seats
     ["name", word] | [word] => :move(:name(Color.from_name(word) else fail Mistake.unknown))
     else => fail Mistake.unknown
+  }
+}
+
+pub fn parse_break(line: Str) -> BreakCommand? {
+  match line.trim().lower_ascii() {
+    "" => :go_on
+    "why" => :why
+    "help" | "?" => :help
+    "quit" => :quit
+    else => none
   }
 }
 

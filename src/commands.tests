@@ -10,6 +10,10 @@ expect parse("swap me Dev", first) == :move(:swap(Swap { rear: 2, front: 4 }))
 expect parse("swap ada you", Lineup { round_index: 1 }) == :move(:swap(Swap { rear: 1, front: 4 }))
 expect parse("swap me 3", first) fails :same_seat
 
+expect parse_break(" ") == :go_on
+expect parse_break("Why ") == :why
+expect parse_break("whu") is none
+
 test "a swap needs two real seats" {
   line = each("swap", "swap 1", "swap 0 1", "swap 1 6", "swap -1 2", "swap 1 2 3", "swap 1 zed")
   expect parse(line, first) fails :bad_seats

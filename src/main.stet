@@ -1,8 +1,9 @@
 // Whose Hat Is Mine, a game of deduction for the terminal. Only this module reads and prints.
 import cli
 import io
+import ./account
 import ./commands
-import ./game { Game, Lineup }
+import ./game { Game }
 import ./screen
 
 // Work out the color of your own hat before four computer players work out theirs.
@@ -64,12 +65,20 @@ fn play_round(edit game: Game, edit input: io.Reader) {
   }
 }
 
-fn wait_for_next_round(lineup: Lineup, edit input: io.Reader) {
-  print_paragraph("Press Enter for the next round.")
-  line = read_line(edit input)
-  command = commands.parse(line, lineup) catch _ { return }
-  if command is :quit { fail Quit {} }
-  if command is :help { print_paragraph(screen.rules()) }
+// Offers the account of the round until the human moves on. Only a blank line does that, so that a
+// slip can't lose the account.
+fn take_break(game: Game, edit input: io.Reader) {
+  onward = if game.is_last_round() { "to finish" } else { "for the next round" }
+  loop {
+    print_paragraph("Type why to see who knew what, or press Enter {onward}.")
+    command = commands.parse_break(read_line(edit input)) else continue
+    match command {
+      :go_on => return
+      :why => print_paragraph(account.write(game.round, game.lineup).join("\n"))
+      :help => print_paragraph(screen.rules())
+      :quit => fail Quit {}
+    }
+  }
 }
 
 fn play_game(seed: u64) {
@@ -78,13 +87,15 @@ fn play_game(seed: u64) {
   var game = Game(seed), input = io.stdin()
   loop {
     play_round(edit game, edit input)
+    print_paragraph(screen.round_ending(game.round.final_row()))
     print_paragraph(screen.scores(game))
     if game.is_last_round() { break }
-    wait_for_next_round(game.lineup, edit input)
+    take_break(game, edit input)
     game.next_round()
   }
 
   print_paragraph(screen.verdict(game.leaders()))
+  take_break(game, edit input) catch Quit(_) {}  // The game is finished either way.
 }
 
 fn main() -> u8 {

@@ -10,6 +10,7 @@ fn play(input: Str) -> Text {
   outcome.stdout
 }
 
+const last_offer = "\nType why to see who knew what, or press Enter to finish.\n"
 const goodbye = "\nYou leave the game unfinished. Goodbye!\n"
 
 test "a whole game has five rounds and a verdict, and its seed repeats it" with scenarios {
@@ -18,7 +19,7 @@ test "a whole game has five rounds and a verdict, and its seed repeats it" with 
     output = play(input)
     expect output.count("=== Round") == 5
     expect output.count("You name red.") == 5
-    expect output.ends_with("\nIt's a tie between Ada and Cleo.\n")
+    expect output.ends_with("\nIt's a tie between Ada and Cleo.\n{last_offer}")
     expect output == play(input)
   })
 }
@@ -55,6 +56,18 @@ test "quit, or the end of the input, stops the game on a turn or between rounds"
       output = play(input)
       expect output.ends_with(goodbye) and not output.contains("Round 2")
     }
+  })
+}
+
+test "each round's account is there for the asking, but not before the round is over"
+    with scenarios {
+  with_game(() => {
+    expect not play("why\n").contains("Who knew what")
+
+    output = play("red\nwhu\nwhy\n\n".repeat(4) + "red\nwhy\n")
+    expect output.count("--- Who knew what ---") == 5
+    expect output.contains("The deal was: red blue red blue red.")
+    expect output.ends_with(last_offer)
   })
 }
 

@@ -68,6 +68,12 @@ pub fn Round.dealt_row(self) -> Row {
   @dealt
 }
 
+pub fn Round.final_row(self) -> Row {
+  require @turn is none
+
+  @row
+}
+
 // Returns the color that was held up, if the seat's player has named their hat.
 pub fn Round.shown_hat(self, seat: Seat) -> Color? { shown_in(@steps, seat) }
 

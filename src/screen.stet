@@ -1,7 +1,7 @@
 // The text that the human sees during play. No function's text ends with a newline.
 import unicode
 import ./game { Game, Lineup, Player, round_count }
-import ./hats { Color, Seat, Supply, seat_count, seats }
+import ./hats { Color, Row, Seat, Supply, seat_count, seats }
 import ./round { Lap, Refusal, Step, lap_count, points_by_lap, wrong_name_penalty }
 
 pub fn rules() -> Text {
@@ -24,15 +24,17 @@ pub fn rules() -> Text {
 }
 
 // Joins words as in "Ada, Basil and Cleo".
-pub fn listed(words: [Text]) -> Text {
+pub fn listed(words: [Text], conjunction: Str = "and") -> Text {
   if words.size <= 1 { return words.join("") }
-  "{words[..words.size - 1].join(", ")} and {words[words.size - 1]}"
+  "{words[..words.size - 1].join(", ")} {conjunction} {words[words.size - 1]}"
 }
 
 // A player's name for the middle of a sentence.
 pub fn mention(player: Player) -> Text {
   if player == :you { "you" } else { player.title }
 }
+
+pub fn row_text(row: Row) -> Text { row.map(color => color.name).join(" ") }
 
 fn indented_table(rows: [List<Text>], alignments: [unicode.Align]) -> Text {
   unicode.format_table(rows, alignments).lines().map(line => "  {line}").join("\n")
@@ -92,7 +94,7 @@ pub fn news(game: Game, steps_told: Size) -> List<Text> {
 }
 
 // Tells a step as everyone saw it. Steps are numbered from 1.
-fn narrate(number: Int, step: Step, lineup: Lineup) -> Text {
+pub fn narrate(number: Int, step: Step, lineup: Lineup) -> Text {
   player = lineup.player(step.turn.seat)
   ending = if player == :you { "" } else { "s" }
   action = match step.event {
@@ -121,6 +123,10 @@ pub fn refusal(reason: Refusal) -> Text {
     :hat_named(seat) => "Hat {seat + 1} has been named, so it stays where it is."
     :not_in_supply(color) => "There are no {color.name} hats in this round."
   }
+}
+
+pub fn round_ending(row: Row) -> Text {
+  "The round is over. From back to front, the hats are: {row_text(row)}."
 }
 
 pub fn scores(game: Game) -> Text {

@@ -5,10 +5,12 @@ set -eu
 "$PROGRAM" --help | grep -q -- --seed
 
 # Whole games, with a player who tries everything in turn.
-moves=$(printf 'swap 1 3\npass\nswap me 5\nswap 2 4\npass\nblue\ngreen')
+moves=$(printf 'swap 1 3\npass\nswap me 5\nswap 2 4\npass\nblue\nwhy\n\ngreen')
 for seed in $(seq 1 50) 18446744073709551615; do
   yes "$moves" | "$PROGRAM" --seed "$seed" > out
-  tail -n 1 out | grep -Eq "wins\.|You win!|It's a tie"
+  grep -Eq "wins\.|You win!|It's a tie" out
+  tail -n 1 out | grep -q 'press Enter to finish'
+  test "$(grep -c 'Who knew what' out)" = 5
 done
 
 # A huge line, and one that isn't UTF-8, are only slips.

@@ -1,0 +1,100 @@
+// The step-by-step account of who knew what, which can be read when a round is over.
+import ./game { Lineup }
+import ./hats { Seat }
+import ./hindsight { Exclusion, Insight }
+import ./round { Round }
+import ./screen { listed, mention, row_text }
+
+pub fn write(round: Round, lineup: Lineup) -> List<Text> {
+  var rows_open = round.supply.rows().size
+  var lines: List<Text> = [
+    "--- Who knew what ---",
+    "Rows run from back to front, and [ ] marks the mover's own hat.",
+    "The deal was: {row_text(round.dealt_row())}.",
+    "The supply allowed {arrangements(rows_open)}.",
+  ]
+  certain = hindsight.certain_at_start(round)
+  if not certain.is_empty() {
+    lines.push("Certain at first sight: {names(certain, lineup)}.")
+  }
+
+  for index, insight in hindsight.insights(round) {
+    lines.push("")
+    lines.push(screen.narrate(index + 1, insight.step, lineup))
+    details = reasoning(insight, round, lineup) + effects(insight, rows_open, lineup)
+    for detail in details { lines.push("      {detail}") }
+    rows_open = insight.rows_left
+  }
+
+  lines
+}
+
+fn arrangements(count: Int) -> Text { count.with_noun("arrangement", "arrangements") }
+
+fn names(players: [Seat], lineup: Lineup) -> Text {
+  listed(players.map(seat => mention(lineup.player(seat))))
+}
+
+// What the mover knew as their turn began.
+fn reasoning(insight: Insight, round: Round, lineup: Lineup) -> List<Text> {
+  mover = insight.step.turn.seat
+  hats = List.filled_by(insight.view.size, seat => {
+    hat = insight.view[seat]?.name else "?"
+    if seat == mover { "[{hat}]" } else { "{hat}" }
+  })
+
+  var lines: List<Text> = ["{lineup.player(mover).title} had seen: {hats.join(" ")}"]
+  for exclusion in insight.exclusions {
+    if explain(exclusion, round, lineup) is some(reason) { lines.push(reason) }
+  }
+
+  colors = listed(insight.possible.map(color => "{color.name}"), "or")
+  is_certain = insight.possible.size == 1
+  is_named = insight.step.event is :named(_, _)
+  lines.push(match (is_certain, is_named) {
+    (false, false) => "It could have been {colors}."
+    (false, true) => "It could have been {colors}, so that was a guess."
+    (true, _) if insight.view[mover] is not none =>
+      "That hat had been in sight before a swap, so it was {colors}."
+    (true, _) => "So it had to be {colors}."
+  })
+
+  if is_certain and not is_named { lines.push("You could have named it!") }
+  lines
+}
+
+// Returns none for a remembered hat, which needs no reasoning color by color.
+fn explain(exclusion: Exclusion, round: Round, lineup: Lineup) -> Text? {
+  color = exclusion.color.name
+  match exclusion.clue {
+    :remembered => none
+    :counted => "Not {color}: every {color} hat was accounted for."
+    :step(at) => {
+      step = round.steps[at]
+      would = if step.event is :named(_, _) { "couldn't" } else { "would" }
+      "Not {color}, or {lineup.player(step.turn.seat).title} {would} have been certain at step {at + 1}."
+    }
+  }
+}
+
+// What the move changed for everyone.
+fn effects(insight: Insight, rows_before: Int, lineup: Lineup) -> List<Text> {
+  var lines = List<Text>()
+  if insight.step.event is :swapped(_) {
+    lines.push("The hats became: {row_text(insight.row_after)}.")
+  }
+
+  if insight.rows_left < rows_before {
+    lines.push("For an onlooker, that left {insight.rows_left} of {arrangements(rows_before)}.")
+  }
+
+  if not insight.enlightened.is_empty() {
+    lines.push("Now certain: {names(insight.enlightened, lineup)}.")
+  }
+
+  if not insight.spoiled.is_empty() {
+    lines.push("Spoiled! No longer certain: {names(insight.spoiled, lineup)}.")
+  }
+
+  lines
+}
