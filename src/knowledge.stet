@@ -1,6 +1,5 @@
 // What the five players know. Nothing here depends on which row is the real one, so everyone can
 // work it out, and can ask what another player would conclude from any row that's still possible.
-import arrays
 import ./hats { Color, Row, Seat, Supply, Swap, seat_count, seats }
 
 // One player's private picture of the row: a color for each hat that they've seen, wherever it has
@@ -26,8 +25,14 @@ pub fn Knowledge.new(supply: Supply) -> Knowledge {
 
   Knowledge {
     rows: supply.rows(),
-    seen: arrays.map(seats, watcher => arrays.map(seats, seat => seat > watcher)),
+    seen: [ahead_of(0), ahead_of(1), ahead_of(2), ahead_of(3), ahead_of(4)],
   }
+}
+
+fn ahead_of(watcher: Seat) -> [Bool; seat_count] {
+  var is_ahead = [false; seat_count]
+  for seat in watcher + 1..seat_count { is_ahead[seat] = true }
+  is_ahead
 }
 
 // Returns what the watcher would have seen if `row` were the real one.
@@ -38,7 +43,12 @@ pub fn Knowledge.view(self, watcher: Seat, row: Row) -> View {
 
   claim fits(result, row)
 
-  arrays.map(seats, seat => if @seen[watcher][seat] { some(row[seat]) } else { none })
+  var view: View = [none; seat_count]
+  for seat in 0..seat_count {
+    if @seen[watcher][seat] { view[seat] = row[seat] }
+  }
+
+  view
 }
 
 // True if some row that fits the view puts this color on the seat.
@@ -103,7 +113,8 @@ pub fn Knowledge.follow(edit self, swap: Swap) {
   }
 
   @rows = @rows.map(row => swap.applied_to(row))
-  @seen = arrays.map(seats, watcher => {
-    arrays.map(seats, seat => seat > watcher or @seen[watcher][swap.partner(seat)])
-  })
+  for watcher in 0..seat_count {
+    @seen[watcher].swap(swap.rear, swap.front)
+    for seat in watcher + 1..seat_count { @seen[watcher][seat] = true }
+  }
 }
