@@ -19,7 +19,7 @@ pub fn rules() -> Text {
       help, quit         Read this again, or stop.
 
     Your rivals never guess and never forget. Each names their hat on the first turn
-    that they're certain of it, so their silence is a clue. Yours tells them nothing.
+    that they're certain, so their silence is a clue. Yours tells them nothing.
     """
 }
 
@@ -113,7 +113,9 @@ pub fn narrate(number: Int, step: Step, lineup: Lineup) -> Text {
 
 pub fn prompt(game: Game) -> Text {
   colors = game.round.supply.colors().map(color => color.name).join(", ")
-  swap = if game.round.has_swapped(game.round.human) { "" } else { ", swap SEAT SEAT" }
+  unnamed = seats.count(seat => game.round.shown_hat(seat) is none)
+  can_swap = unnamed >= 2 and not game.round.has_swapped(game.round.human)
+  swap = if can_swap { ", swap SEAT SEAT" } else { "" }
   "Your turn: {colors}{swap} or pass?"
 }
 

@@ -46,6 +46,15 @@ test "news announces each lap once, even if the human moves first in it" {
   ]
 }
 
+test "the prompt offers a swap only while there are two hats to trade" {
+  var game = game_with([:red, :red, :blue, :blue, :blue])
+  game.play_computers()
+  expect prompt(game) == "Your turn: red, blue, swap SEAT SEAT or pass?"
+  game.round.play_human(:pass)
+  game.play_computers()
+  expect prompt(game) == "Your turn: red, blue or pass?"
+}
+
 expect verdict([:you]) == "You win!"
 expect verdict([:dev]) == "Dev wins."
 expect verdict([:ada, :you, :dev]) == "It's a tie between Ada, you and Dev."

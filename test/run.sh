@@ -11,6 +11,7 @@ for seed in $(seq 1 50) 18446744073709551615; do
   grep -Eq "wins\.|You win!|It's a tie" out
   tail -n 1 out | grep -q 'press Enter to finish'
   test "$(grep -c 'Who knew what' out)" = 5
+  test -z "$(awk 'length > 80' out)"
 done
 
 # A huge line, and one that isn't UTF-8, are only slips.
