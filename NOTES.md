@@ -16,3 +16,22 @@
 5. Nobody peeks: a player knows only the hats that have been ahead of them, and what happened in
    public. The screen shows me no more than that until the round is over.
 6. The account of a round tells the truth about who knew what.
+
+## Other rules that a player would notice
+- Rivals read nothing into your choice of move, since you may bluff. They learn only the color of
+  your hat when you name it.
+- A rival who passes or swaps is known not to be certain. Which swap it picks depends only on public
+  knowledge and chance, so it's no further clue.
+- A rival picks the swap that most helps it and hinders the others, if any does. In the first lap it
+  often holds back: Basil is the quickest to swap, and Ada the slowest.
+- A hat that's been held up stays on its head, and can't be swapped. A player who never names their
+  hat scores 0.
+- The board remembers for you. A hat that you saw before it moved onto or behind you is marked `seen`.
+- After each round, the back player walks to the front. You stand in seats 3, 2, 1, 5 and 4.
+- The supplies, as red, blue and green, are 3-3-0, 4-3-0, 4-2-1, 3-2-1 and 2-2-2, in that order.
+- The highest total wins, and a tie stands.
+- A line that isn't understood, a refused swap or a color that isn't in the supply costs nothing,
+  and you're asked again. Case doesn't matter, and `name red` is the same as `red`.
+- Between rounds only a blank line goes on. The end of the input is the same as `quit`, which exits
+  with 0. Nothing is saved.
+- A seed deals the same hats however you play. The first line printed gives the seed.
