@@ -1,5 +1,7 @@
 // These tests run the real main on a simulated machine.
 import server/scenarios { run_command }
+import ./hats { Color, Seat }
+import ./referee
 
 fn with_game(scene: fn()) { scenarios.run(main, autostart: false, scene) }
 
@@ -73,4 +75,45 @@ test "each round's account is there for the asking, but not before the round is 
 
 test "a wrong option exits with 2" with scenarios {
   with_game(() => { expect run_command("--seed many").exit_code == 2 })
+}
+
+test "a round ends with the hats as they now are, and the points for the round and in all"
+    with scenarios {
+  with_game(() => {
+    // The second deal is blue, blue, red, red, red, and the human stands second.
+    output = play("red\nwhy\n\nswap 2 5\nred\nwhy\n")
+    expect output.contains("The deal was: blue blue red red red.")
+    expect output.contains("""
+      The round is over. From back to front, the hats are: blue red red red blue.
+
+        Score  Round  Total
+        Basil      3      8
+        You        3      8
+        Cleo       2      7
+        Dev        0      5
+        Ada        0      0
+      """)
+  })
+}
+
+type Typed = pass | name(Color) | swap(Seat, Seat) | help
+type Session = List<Typed> where it.size <= 40
+
+// Every line is followed by `why` and Enter, which on a turn are only slips. So however the game
+// goes, each account is read, and the passes at the end finish it.
+fn input_of(session: Session) -> Text {
+  lines = session.map(typed => {
+    match typed {
+      :pass => "pass"
+      :name(color) => "{color.name}"
+      :swap(a, b) => "swap {a + 1} {b + 1}"
+      :help => "help"
+    }
+  })
+
+  (lines + List.filled(15, "pass")).map(line => "{line}\nwhy\n\n").join("")
+}
+
+test "a referee agrees with all that a game prints" (seed: u64, session: Session) with scenarios {
+  with_game(() => referee.check_game(run_command("--seed {seed}", input: input_of(session)).stdout))
 }
