@@ -1,15 +1,26 @@
 // A referee who reads all that a finished game printed, and follows it with hats and a score sheet
 // of their own. They share nothing with the program, and learn each deal from its account.
 
-data Hat { color: Text }
+data Hat { color: Text, is_seen: Bool = false, is_named: Bool = false }  // Seen by the human.
 
 type Referee {
   players: List<Text> = ["Ada", "Basil", "You", "Cleo", "Dev"],  // From the back.
   hats: List<Hat> = [],
-  lap: Int = 0,
+  swappers: Set<Int> = Set(),
+  steps: Int = 0,
+  position: Int = 0,  // Of the next turn, among a round's fifteen.
+  laps_announced: Int = 0,
   round_points: Map<Text, Int> = Map(),
   totals: Map<Text, Int> = Map(),
 }
+
+const supplies = [
+  "3 red and 3 blue, of which 1 hat stays in the box",
+  "4 red and 3 blue, of which 2 hats stay in the box",
+  "4 red, 2 blue and 1 green, of which 2 hats stay in the box",
+  "3 red, 2 blue and 1 green, of which 1 hat stays in the box",
+  "2 red, 2 blue and 2 green, of which 1 hat stays in the box",
+]
 
 // Returns what's between the first `start` and the next `end`.
 fn between(text: Str, start: Str, end: Str) -> Str {
@@ -18,41 +29,104 @@ fn between(text: Str, start: Str, end: Str) -> Str {
   found
 }
 
-// Seats and laps are printed counting from 1.
-fn index_of(word: Str) -> Int { (word.to_int() else panic("{word} isn't a number")) - 1 }
+fn seat_of(word: Str) -> Int { (word.to_int() else panic("{word} isn't a seat")) - 1 }
+
+fn Referee.human(self) -> Int { @players.find("You") else panic("the human has left") }
+
+fn Referee.mention(self, seat: Int) -> Text { @players[seat].replace("You", "you") }
+
+fn Referee.look_ahead(edit self) {
+  for seat in @human() + 1..5 { @hats[seat].is_seen = true }
+}
 
 fn Referee.deal(edit self, colors: Str) {
-  @hats = colors.words().map(color => Hat { color })
-  @lap = 0
-  @round_points = Map.of(@players, player => (player, 0))
+  self = Referee {
+    players: @players,
+    hats: colors.words().map(color => Hat { color }),
+    round_points: Map.of(@players, player => (player, 0)),
+    totals: @totals,
+  }
+
+  @look_ahead()
 }
 
-// Takes in a line such as "Basil names blue. Right! +5".
-fn Referee.follow_step(edit self, step: Str) {
-  words = step.words().list()
-  player = words[0]
-  seat = @players.find(player) else panic("{player} isn't playing")
-  if words[1].starts_with("name") {
-    worn = @hats[seat].color
-    is_right = words[2] == "{worn}."
-    points = if is_right { [5, 3, 2][@lap] } else { -5 }
-    expect step.ends_with(if is_right { ". Right! +{points}" } else { ". Wrong, it's {worn}! -5" })
-    expect is_right or player == "You"
+// Takes in a step such as "2. Basil names blue. Right! +5", and words it afresh.
+fn Referee.follow_step(edit self, words: [Str]) -> Text {
+  (lap, seat) = (@position / 5, @position % 5)
+  expect @laps_announced == lap + 1
+  player = copy @players[seat]
+  is_human = player == "You"
+  var action: Text = if is_human { "pass." } else { "isn't certain, and passes." }
+  if words[2].starts_with("name") {
+    worn = copy @hats[seat].color
+    said = if is_human { words[3].trim_suffix(".") } else { worn[..] }  // A rival is never wrong.
+    points = if said == worn { [5, 3, 2][lap] } else { -5 }
+    outcome = if said == worn { "Right! +{points}" } else { "Wrong, it's {worn}! {points}" }
+    action = "{if is_human { "name" } else { "names" }} {said}. {outcome}"
     @round_points[player] = points
+    @hats[seat].is_named = true
   } else if words.find("hats") is some(at) {
-    @hats.swap(index_of(words[at + 1]), index_of(words[at + 3]))
+    (a, b) = (seat_of(words[at + 1]), seat_of(words[at + 3]))
+    expect not (@swappers.has(seat) or @hats[a].is_named or @hats[b].is_named)
+    verb = if is_human { "swap" } else { "isn't certain, and swaps" }
+    action = "{verb} hats {a + 1} and {b + 1} ({@mention(a)} and {@mention(b)})."
+    @swappers.add(seat)
+    @hats.swap(a, b)
+    @look_ahead()
   }
+
+  @steps += 1
+  @position += 1
+  while @position < 15 and @hats[@position % 5].is_named { @position += 1 }
+  "{@steps}. {player} {action}"
 }
 
-fn Referee.follow_play(edit self, play: Str) {
-  for line in play.lines() {
-    match line.words().list() {
-      ["Lap", lap, ..] => @lap = index_of(lap)
-      [number, ..] if number.trim_suffix(".").to_int() is not none =>
-        @follow_step(line.trim().trim_prefix("{number} "))
-      else => {}
+fn Referee.hat_cell(self, seat: Int) -> Text {
+  hat = @hats[seat]
+  if hat.is_named or seat > @human() { return hat.color }
+  if hat.is_seen { "seen: {hat.color}" } else { "?" }
+}
+
+fn Referee.status_cell(self, seat: Int) -> Text {
+  if @hats[seat].is_named { return "named" }
+  if @swappers.has(seat) { "swap used" } else { "has a swap" }
+}
+
+fn Referee.prompt(self, supply: Str) -> Text {
+  expect @position % 5 == @human()
+  green = if supply.contains("green") { ", green" } else { "" }
+  can_swap = not @swappers.has(@human()) and @hats.count(hat => not hat.is_named) >= 2
+  "Your turn: red, blue{green}{if can_swap { ", swap SEAT SEAT" } else { "" }} or pass?"
+}
+
+// Every line has to be one that the referee would have written, so nothing else can be let slip.
+fn Referee.follow_play(edit self, play: Str, supply: Str) {
+  for line in play.lines().filter(line => not line.is_blank()) {
+    words = line.words().list()
+    expected: Text = match words {
+      ["Supply", ..] => "Supply {supply}"
+      ["Seat", ..] => "Seat 1 (back) 2 3 4 5 (front)"
+      ["Player", ..] => "Player {@players.join(" ")}"
+      ["Hat", seat, "has", ..] if @hats[seat_of(seat)].is_named =>
+        "Hat {seat} has been named, so it stays where it is."
+      ["Hat", ..] => "Hat {List.filled_by(5, seat => @hat_cell(seat)).join(" ")}"
+      ["named" | "swap" | "has", ..] => List.filled_by(5, seat => @status_cell(seat)).join(" ")
+      ["Lap", ..] => {
+        @laps_announced += 1
+        "Lap {@position / 5 + 1} of 3, for {[5, 3, 2][@position / 5]} points"
+      }
+      ["Your", ..] => @prompt(supply)
+      ["You've", ..] if @swappers.has(@human()) => "You've used your swap for this round."
+      ["There", ..] if not supply.contains("green") => "There are no green hats in this round."
+      ["Type", ..] => "Type a color, pass, swap and two seats, help or quit."
+      ["A", ..] => "A swap takes two different seats."
+      else => @follow_step(words)
     }
+
+    expect words.join(" ") == expected
   }
+
+  expect @position == 15
 }
 
 fn Referee.check_ending(edit self, ending: Str) {
@@ -82,11 +156,16 @@ fn Referee.verdict(self) -> Text {
 // The game has to be one in which each round's account was asked for.
 pub fn check_game(output: Str) {
   var referee = Referee {}
-  rounds = output.split_text("=== Round ").list()[1..]
+  rules = between(output, "\n\n", "\n\n=== Round")
+  without_help = output.replace(rules, "")
+  rounds = without_help.split_text("=== Round ").list()[1..]
   expect rounds.size == 5
   for index, round in rounds {
     referee.deal(between(round, "The deal was: ", "."))
-    referee.follow_play(between(round, "{index + 1} of 5 ===", "The round is over."))
+    referee.follow_play(
+      between(round, "{index + 1} of 5 ===", "The round is over."),
+      supplies[index],
+    )
     referee.check_ending(between(round, "The round is over.", "Type why"))
     referee.players.push(referee.players.remove(0))
   }
