@@ -1,4 +1,4 @@
-import ./hats { Color }
+import ./hats { Color, Row, Swap }
 import ./round { Move, Turn }
 
 // Ways for the human to play.
@@ -81,4 +81,57 @@ test "reasoning outscores guessing, and swapping well outscores both" {
   expect points_in_100_games(:guesser)
     < points_in_100_games(:logician)
     < points_in_100_games(:duelist)
+}
+
+// One of the games that differ only in their deal. `row` is where its hats are now.
+data World { game: Game, row: Row }
+
+fn World.catch_up(edit self, steps_before: Size) {
+  @game.play_computers()
+  for step in @game.round.steps[steps_before..] {
+    if step.event is :swapped(swap) { @row.swap(swap.rear, swap.front) }
+  }
+}
+
+// Plays every deal of a round, with the human making the same moves in each, or else passing. The
+// rows that are still open have to be just those in which the round has gone the same way. If a
+// rival's choice depended on a hidden hat, some of them would have gone another way.
+fn check_every_deal(seed: u64, round_index: RoundIndex, moves: [Move; 3]) {
+  start = start_round(seed, round_index, [0; seat_count])
+  var worlds = start.round.supply.rows().map(row => {
+    World { game: Game { ..start, round: Round(start.round.supply, row, start.round.human) }, row }
+  })
+
+  for edit world in worlds { world.catch_up(0) }
+  expect_no_clue_is_missed(worlds)
+  for move in moves {
+    for edit world in worlds {
+      if world.game.round.turn is none { continue }
+      steps_before = world.game.round.steps.size
+      world.game.round.play_human(move) catch _ { world.game.round.play_human(:pass) }
+      world.catch_up(steps_before)
+    }
+
+    expect_no_clue_is_missed(worlds)
+  }
+
+  expect worlds.all(world => world.game.round.turn is none)
+}
+
+fn expect_no_clue_is_missed(worlds: [World]) {
+  for _, alike in worlds.group_by(world => world.game.round.steps.map(step => step.event)) {
+    rows = Set.of(alike.map(world => world.row))
+    for world in alike { expect Set.of(world.game.round.knowledge.rows) == rows }
+  }
+}
+
+test "in each round, what the rivals do tells nothing but who was certain" {
+  set_time_limit(120s)
+  first: Move = each(Move.pass, :swap(Swap { rear: 1, front: 4 }))
+  check_every_deal(7, each(0..5), [first, :pass, :name(:red)])
+}
+
+test "nor does it, whatever the human does" (seed: u64, round_index: RoundIndex, moves: [Move; 3]) {
+  set_time_limit(120s)
+  check_every_deal(seed, round_index, moves)
 }
