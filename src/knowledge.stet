@@ -80,7 +80,23 @@ pub fn Knowledge.certainty(self, seat: Seat, row: Row) -> Color? {
   // A deduction is never wrong, so long as the real row hasn't been ruled out.
   claim if @rows.has(row) and result is some(color) { color == row[seat] }
 
+  // And none is missed.
+  claim if @rows.has(row) { (result is not none) == @settles(seat, row) }
+
   @deduce(seat, @view(seat, row))
+}
+
+// True if the seat has the same color in every open row that its player can't tell from `row`.
+pub spec fn Knowledge.settles(self, seat: Seat, row: Row) -> Bool {
+  every other: Row {
+    if @rows.has(other) and @confuses(seat, row, other) { other[seat] == row[seat] }
+  }
+}
+
+pub spec fn Knowledge.confuses(self, watcher: Seat, a: Row, b: Row) -> Bool {
+  every seat: Seat {
+    if @seen[watcher][seat] { a[seat] == b[seat] }
+  }
 }
 
 // Takes in a turn of a player who always speaks when certain. `said` is none if they didn't.

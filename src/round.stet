@@ -1,6 +1,9 @@
 // The rules of one round. The real row is private to this module: until the round is over, the
 // screen can ask only for the human's view of it.
 import ./hats { Color, Row, Seat, Supply, Swap, count_worn, seat_count }
+import ./history {
+  across, has_seen, is_certain, is_possible, looks_the_same, row_after, was_certain,
+}
 import ./knowledge { Knowledge, View }
 
 // In each lap, everyone who hasn't named their hat has a turn, from the back to the front.
@@ -47,6 +50,23 @@ pub type Round {
   claim every step in @steps {
     if step.turn.seat != @human and step.event is :named(said, worn) { said == worn }
   }
+  // The hats are where the swaps have put them.
+  claim @row == row_after(@steps, @dealt)
+  // A player has seen just the hats that have been ahead of them.
+  claim every watcher: Seat, seat: Seat {
+    @knowledge.seen[watcher][seat] == has_seen(@steps, watcher, seat)
+  }
+  // The open arrangements are just those that could have led to all that has happened in public.
+  claim every row: Row {
+    @knowledge.rows.has(row) == is_possible(@supply, @human, @steps, row)
+  }
+  // A computer player names its hat on just the turns when it's certain.
+  claim every index, step in @steps {
+    if step.turn.seat != @human {
+      (step.event is :named(_, _))
+        == was_certain(@supply, @human, @dealt, @steps[..index], step.turn.seat)
+    }
+  }
 
 pub fn Round.new(supply: Supply, dealt: Row, human: Seat) -> Round {
   require supply.allows(dealt)
@@ -56,7 +76,7 @@ pub fn Round.new(supply: Supply, dealt: Row, human: Seat) -> Round {
 
 pub fn Round.human_view(self) -> View {
   claim every seat: Seat {
-    if not @knowledge.seen[@human][seat] { result[seat] is none }
+    result[seat] == if has_seen(@steps, @human, seat) { some(@row[seat]) } else { none }
   }
 
   @knowledge.view(@human, @row)
@@ -70,6 +90,7 @@ pub fn Round.dealt_row(self) -> Row {
 
 pub fn Round.final_row(self) -> Row {
   require @turn is none
+  claim result == row_after(@steps, @dealt)
 
   @row
 }
@@ -132,6 +153,12 @@ pub fn Round.play_computer(edit self, swap: Swap?) {
   }
 
   seat = @current_turn().seat
+  prove every row: Row {
+    @knowledge.settles(seat, row) == is_certain(@supply, @human, @steps, seat, row)
+  } by {
+    settles_when_certain(self, seat, row)
+  }
+
   certainty = @knowledge.deduce(seat, @knowledge.view(seat, @row))
   var heard = @knowledge
   heard.hear(seat, certainty)
@@ -151,6 +178,20 @@ spec fn Round.looks_real_to(self, watcher: Seat, row: Row) -> Bool {
   }
 }
 
+proof fn settles_when_certain(round: Round, seat: Seat, row: Row) {
+  claim round.knowledge.settles(seat, row)
+    == is_certain(round.supply, round.human, round.steps, seat, row)
+
+  prove every other: Row {
+    round.knowledge.confuses(seat, row, other) == looks_the_same(round.steps, seat, row, other)
+  }
+}
+
+// True if the mover would have spoken up, or kept quiet, in the same way with the hats in `row`.
+spec fn Round.sounds_right(self, mover: Seat, move: Move, row: Row) -> Bool {
+  mover == @human or (move is :name(_)) == is_certain(@supply, @human, @steps, mover, row)
+}
+
 fn Round.current_turn(self) -> Turn { @turn else panic("the round is over") }
 
 // `heard` is what everyone knows once they've heard the move, but before it's carried out.
@@ -158,6 +199,15 @@ fn Round.play(edit self, move: Move, take heard: Knowledge) {
   proved require heard.rows.has(@row)
   proved require if @turn is some(turn) and turn.seat != @human and move is :name(said) {
     said == @row[turn.seat]
+  }
+
+  proved require heard.seen == @knowledge.seen
+  proved require if @turn is some(turn) {
+    every row: Row {
+      if move is not :name(_) or row[turn.seat] == @row[turn.seat] {
+        heard.rows.has(row) == (@knowledge.rows.has(row) and @sounds_right(turn.seat, move, row))
+      }
+    }
   }
 
   turn = @current_turn()
@@ -175,7 +225,15 @@ fn Round.play(edit self, move: Move, take heard: Knowledge) {
     :pass => :passed
   }
 
-  @steps.push(Step { turn, event, known_before })
+  step = Step { turn, event, known_before }
+  prove every row: Row {
+    @knowledge.rows.has(row)
+      == ((old heard).rows.has(across(step, row))
+        and (move is not :name(_) or row[turn.seat] == @row[turn.seat]))
+  }
+
+  @steps.push(step)
+  prove @steps[..@steps.size - 1] == old @steps
   @turn = turn_after(turn, @steps)
 }
 

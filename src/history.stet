@@ -1,0 +1,82 @@
+// What a player's knowledge is, defined for the claims from what has happened in a round. It reads
+// only each step's turn and event, and has to stay independent of Knowledge, which it judges.
+import ./hats { Row, Seat, Supply }
+import ./round { Step }
+
+// The seat that a hat was on before the step, if it's on `seat` afterward.
+pub spec fn seat_before(step: Step, seat: Seat) -> Seat {
+  :swapped(swap) = step.event else return seat
+  if seat == swap.rear { swap.front } else if seat == swap.front { swap.rear } else { seat }
+}
+
+// The row on the other side of the step. This works in both directions, since a swap undoes itself.
+pub spec fn across(step: Step, row: Row) -> Row {
+  [
+    row[seat_before(step, 0)],
+    row[seat_before(step, 1)],
+    row[seat_before(step, 2)],
+    row[seat_before(step, 3)],
+    row[seat_before(step, 4)],
+  ]
+}
+
+pub spec fn row_after(steps: [Step], dealt: Row) -> Row {
+  last = steps.last() else return dealt
+  across(last, row_after(steps[..steps.size - 1], dealt))
+}
+
+// True if the hat that's now on `seat` is ahead of the watcher, or has been at any time.
+pub spec fn has_seen(steps: [Step], watcher: Seat, seat: Seat) -> Bool {
+  last = steps.last() else return seat > watcher
+  seat > watcher or has_seen(steps[..steps.size - 1], watcher, seat_before(last, seat))
+}
+
+// True if the hats could now be in this row, for all that has happened in public. It has to come
+// from the supply, have each hat that was held up, and have made each computer player certain on
+// just the turns when it named its hat.
+pub spec fn is_possible(supply: Supply, human: Seat, steps: [Step], row: Row) -> Bool {
+  decreases (steps.size, 0)
+
+  last = steps.last()
+    else return row.count_of(:red) <= supply.red
+      and row.count_of(:blue) <= supply.blue
+      and row.count_of(:green) <= supply.green
+
+  earlier = steps[..steps.size - 1]
+  before = across(last, row)
+  mover = last.turn.seat
+  is_possible(supply, human, earlier, before)
+    and (if last.event is :named(_, worn) { before[mover] == worn } else { true })
+    and (mover == human
+      or (last.event is :named(_, _)) == is_certain(supply, human, earlier, mover, before))
+}
+
+// True if, with the hats in `row`, every arrangement that's consistent with the player's knowledge
+// gives them the same color.
+pub spec fn is_certain(supply: Supply, human: Seat, steps: [Step], player: Seat, row: Row) -> Bool {
+  decreases (steps.size, 1)
+
+  every other: Row {
+    if is_possible(supply, human, steps, other) and looks_the_same(steps, player, row, other) {
+      other[player] == row[player]
+    }
+  }
+}
+
+// The same, with the hats where they really were after these steps.
+pub spec fn was_certain(
+  supply: Supply,
+  human: Seat,
+  dealt: Row,
+  steps: [Step],
+  player: Seat,
+) -> Bool {
+  is_certain(supply, human, steps, player, row_after(steps, dealt))
+}
+
+// True if the rows match at every hat that the watcher has seen.
+pub spec fn looks_the_same(steps: [Step], watcher: Seat, a: Row, b: Row) -> Bool {
+  every seat: Seat {
+    if has_seen(steps, watcher, seat) { a[seat] == b[seat] }
+  }
+}
