@@ -1,7 +1,7 @@
-// What a player's knowledge is, defined for the claims from what has happened in a round. It reads
-// only each step's turn and event, and has to stay independent of Knowledge, which it judges.
-import ./hats { Row, Seat, Supply }
-import ./round { Step }
+// The terms of the claims, defined from what has happened in a round. They read only each step's
+// turn and event, and have to stay independent of Round's and Knowledge's code, which they judge.
+import ./hats { Row, Seat, Supply, Swap }
+import ./round { Step, Turn }
 
 // The seat that a hat was on before the step, if it's on `seat` afterward.
 pub spec fn seat_before(step: Step, seat: Seat) -> Seat {
@@ -79,4 +79,32 @@ pub spec fn looks_the_same(steps: [Step], watcher: Seat, a: Row, b: Row) -> Bool
   every seat: Seat {
     if has_seen(steps, watcher, seat) { a[seat] == b[seat] }
   }
+}
+
+pub spec fn has_named(steps: [Step], seat: Seat) -> Bool {
+  any step in steps { step.turn.seat == seat and step.event is :named(_, _) }
+}
+
+pub spec fn swaps_by(steps: [Step], seat: Seat) -> Int {
+  steps.count(step => step.turn.seat == seat and step.event is :swapped(_))
+}
+
+pub spec fn may_swap(steps: [Step], player: Seat, swap: Swap) -> Bool {
+  swaps_by(steps, player) == 0
+    and not has_named(steps, swap.rear)
+    and not has_named(steps, swap.front)
+}
+
+// A turn's place among three laps of five seats. The end of the round comes after them all.
+pub spec fn position(turn: Turn?) -> Int {
+  if turn is some(open) { open.lap * 5 + open.seat } else { 15 }
+}
+
+// True if `next` is the first turn after these steps whose player hasn't named their hat, or is
+// none because there's no such turn.
+pub spec fn is_next_turn(steps: [Step], next: Turn?) -> Bool {
+  first = if steps.last() is some(last) { position(last.turn) + 1 } else { 0 }
+  first <= position(next)
+    and (if next is some(turn) { not has_named(steps, turn.seat) } else { true })
+    and every skipped in first..position(next) { has_named(steps, skipped % 5) }
 }

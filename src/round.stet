@@ -2,7 +2,8 @@
 // screen can ask only for the human's view of it.
 import ./hats { Color, Row, Seat, Supply, Swap, count_worn, seat_count }
 import ./history {
-  across, has_seen, is_certain, is_possible, looks_the_same, row_after, was_certain,
+  across, has_named, is_next_turn, may_swap, position, swaps_by, has_seen, is_certain, is_possible,
+  looks_the_same, row_after, was_certain,
 }
 import ./knowledge { Knowledge, View }
 
@@ -67,6 +68,15 @@ pub type Round {
         == was_certain(@supply, @human, @dealt, @steps[..index], step.turn.seat)
     }
   }
+  // Turns are taken in order, and nobody misses one until they've named their hat.
+  claim every index, step in @steps { is_next_turn(@steps[..index], step.turn) }
+  claim is_next_turn(@steps, @turn)
+  // A hat that's been held up stays on its head.
+  claim every step in @steps {
+    if step.event is :named(_, worn) { @row[step.turn.seat] == worn }
+  }
+  // Nobody swaps twice.
+  claim every seat: Seat { swaps_by(@steps, seat) <= 1 }
 
 pub fn Round.new(supply: Supply, dealt: Row, human: Seat) -> Round {
   require supply.allows(dealt)
@@ -99,6 +109,8 @@ pub fn Round.final_row(self) -> Row {
 pub fn Round.shown_hat(self, seat: Seat) -> Color? { shown_in(@steps, seat) }
 
 fn shown_in(steps: [Step], seat: Seat) -> Color? {
+  claim (result is not none) == has_named(steps, seat)
+
   for step in steps {
     if step.turn.seat == seat and step.event is :named(_, worn) { return worn }
   }
@@ -116,6 +128,8 @@ pub fn Round.points(self, seat: Seat) -> Int {
 
 // Each player has one swap in a round, and a hat that's been named stays where it is.
 pub fn Round.refusal(self, player: Seat, swap: Swap) -> Refusal? {
+  claim (result is none) == may_swap(@steps, player, swap)
+
   if @has_swapped(player) { return :swap_used }
   if @shown_hat(swap.rear) is not none { return :hat_named(swap.rear) }
   if @shown_hat(swap.front) is not none { return :hat_named(swap.front) }
@@ -126,6 +140,15 @@ pub fn Round.refusal(self, player: Seat, swap: Swap) -> Refusal? {
 pub fn Round.play_human(edit self, move: Move) {
   require @turn is some(turn) and turn.seat == @human
   claim if fails { identical(self, old self) }
+
+  // Whether a move is allowed rests on nothing hidden, and one that's allowed is played.
+  claim succeeds == match move {
+    :name(color) => @supply.count(color) > 0
+    :swap(swap) => may_swap(old @steps, @human, swap)
+    :pass => true
+  }
+
+  claim if succeeds { @follows(old self, move) }
 
   if move is :swap(swap) and @refusal(@human, swap) is some(refusal) { fail refusal }
   if move is :name(color) and @supply.count(color) == 0 { fail Refusal.not_in_supply(color) }
@@ -141,6 +164,10 @@ pub fn Round.play_computer(edit self, swap: Swap?) {
   }
 
   claim @steps.size == (old @steps).size + 1 and @steps.last()?.turn == old @turn
+
+  claim any move: Move {
+    @follows(old self, move) and (move is :name(_) or move == quiet_move(swap))
+  }
 
   // It names a color exactly when every arrangement that fits its view gives it that color.
   claim if old @turn is some(turn) {
@@ -169,6 +196,27 @@ pub fn Round.play_computer(edit self, swap: Swap?) {
   }
 
   @play(move, heard)
+}
+
+// What a player does who doesn't name their hat.
+pub spec fn quiet_move(swap: Swap?) -> Move {
+  if swap is some(wanted) { :swap(wanted) } else { :pass }
+}
+
+// True if this is the `earlier` round, with one more step in which `move` was played.
+pub spec fn Round.follows(self, earlier: Round, move: Move) -> Bool {
+  last = @steps.last() else return false
+  @steps == earlier.steps + [last]
+    and last.turn == earlier.turn
+    and last.known_before == earlier.knowledge
+    and @supply == earlier.supply
+    and @human == earlier.human
+    and @dealt == earlier.dealt
+    and move == match last.event {
+      :named(said, _) => Move.name(said)
+      :swapped(swap) => Move.swap(swap)
+      :passed => Move.pass
+    }
 }
 
 // True if the row matches the real one at every hat that the watcher has seen.
@@ -201,6 +249,10 @@ fn Round.play(edit self, move: Move, take heard: Knowledge) {
     said == @row[turn.seat]
   }
 
+  proved require if @turn is some(turn) and move is :swap(swap) {
+    may_swap(@steps, turn.seat, swap)
+  }
+
   proved require heard.seen == @knowledge.seen
   proved require if @turn is some(turn) {
     every row: Row {
@@ -209,6 +261,8 @@ fn Round.play(edit self, move: Move, take heard: Knowledge) {
       }
     }
   }
+
+  claim @follows(old self, move)
 
   turn = @current_turn()
   known_before = replace(edit @knowledge, heard)
@@ -238,8 +292,10 @@ fn Round.play(edit self, move: Move, take heard: Knowledge) {
 }
 
 fn turn_after(last: Turn, steps: [Step]) -> Turn? {
-  for position in last.lap * seat_count + last.seat + 1..lap_count * seat_count {
-    turn = Turn { lap: position / seat_count, seat: position % seat_count }
+  claim if steps.last()?.turn == last { is_next_turn(steps, result) }
+
+  for at in last.lap * seat_count + last.seat + 1..lap_count * seat_count {
+    turn = Turn { lap: at / seat_count, seat: at % seat_count }
     if shown_in(steps, turn.seat) is none { return turn }
   }
 
