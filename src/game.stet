@@ -1,7 +1,9 @@
 // A game of five rounds: who stands where, the supply for each round, and the running score.
 import random
-import ./hats { Seat, Supply, seat_count }
-import ./round { Round }
+import ./hats { Seat, Supply, Swap, seat_count, seats }
+import ./history { position }
+import ./knowledge { Knowledge }
+import ./round { Round, Step, Turn }
 import ./tactics
 
 // `haste` is the chance that a computer player is willing to spend its swap in the first lap.
@@ -43,7 +45,7 @@ pub type Game {
   pub readonly lineup: Lineup,
   pub round: Round,
   seed: u64,
-  rng: random.Rng,
+  is_hasty: [Bool; seat_count],       // By seat: who is willing to swap in this round's first lap.
   earlier_points: [Int; seat_count],  // By player, from the rounds before this one.
 }
 
@@ -55,7 +57,12 @@ fn start_round(seed: u64, round_index: RoundIndex, earlier_points: [Int; seat_co
   lineup = Lineup { round_index }
   supply = supplies[round_index]
   round = Round(supply, supply.deal(edit rng), human: lineup.seat(:you))
-  Game { lineup, round, seed, rng, earlier_points }
+  var is_hasty = [false; seat_count]
+  for seat in seats {
+    if seat != round.human { is_hasty[seat] = rng.chance(lineup.player(seat).haste) }
+  }
+
+  Game { lineup, round, seed, is_hasty, earlier_points }
 }
 
 pub fn Game.is_last_round(self) -> Bool { @lineup.round_index == round_count - 1 }
@@ -70,9 +77,41 @@ pub fn Game.next_round(edit self) {
 
 // Plays until it's the human's turn, or the round is over.
 pub fn Game.play_computers(edit self) {
+  claim terminates
+  claim @round.turn is none or @round.turn?.seat == @round.human
+  claim identical(self, Game { ..old self, round: @round })
+  claim (old @round.steps).is_prefix_of(@round.steps)
+
+  // Nobody peeks: a rival who doesn't name its hat does just what the public facts decide.
+  claim every index in (old @round.steps).size..@round.steps.size {
+    @round.steps[index].turn.seat != @round.human
+      and is_as_planned(@round.steps[index], @round.steps[..index], @is_hasty)
+  }
+
   while @round.turn is some(turn) and turn.seat != @round.human {
-    is_willing = turn.lap > 0 or @rng.chance(@lineup.player(turn.seat).haste)
-    @round.play_computer(if is_willing { tactics.best_swap(@round, turn) } else { none })
+    decreases 15 - position(@round.turn)
+
+    @round.play_computer(planned_swap(@round.knowledge, @round.steps, turn, @is_hasty))
+  }
+}
+
+// Returns the swap that the rival will order if it isn't certain. Pass it nothing hidden.
+fn planned_swap(
+  knowledge: Knowledge,
+  steps: [Step],
+  turn: Turn,
+  is_hasty: [Bool; seat_count],
+) -> Swap? {
+  is_willing = turn.lap > 0 or is_hasty[turn.seat]
+  if is_willing { tactics.best_swap(knowledge, steps, turn) } else { none }
+}
+
+spec fn is_as_planned(step: Step, earlier: [Step], is_hasty: [Bool; seat_count]) -> Bool {
+  plan = planned_swap(step.known_before, earlier, step.turn, is_hasty)
+  match step.event {
+    :named(_, _) => true
+    :swapped(swap) => plan == swap
+    :passed => plan is none
   }
 }
 

@@ -18,7 +18,7 @@ fn Style.choose(self, round: Round, turn: Turn) -> Move {
       :name(left else panic("there are no colors"))
     }
     _ if certainty is some(color) => :name(color)
-    :duelist if tactics.best_swap(round, turn) is some(swap) => :swap(swap)
+    :duelist if tactics.best_swap(round.knowledge, round.steps, turn) is some(swap) => :swap(swap)
     :logician | :duelist => :pass
   }
 }

@@ -61,6 +61,17 @@ pub type Round {
   claim every row: Row {
     @knowledge.rows.has(row) == is_possible(@supply, @human, @steps, row)
   }
+  // Each step keeps those two facts as they stood just before it.
+  claim every index, step in @steps {
+    every watcher: Seat, seat: Seat {
+      step.known_before.seen[watcher][seat] == has_seen(@steps[..index], watcher, seat)
+    }
+  }
+  claim every index, step in @steps {
+    every row: Row {
+      step.known_before.rows.has(row) == is_possible(@supply, @human, @steps[..index], row)
+    }
+  }
   // A computer player names its hat on just the turns when it's certain.
   claim every index, step in @steps {
     if step.turn.seat != @human {
@@ -108,7 +119,7 @@ pub fn Round.final_row(self) -> Row {
 // Returns the color that was held up, if the seat's player has named their hat.
 pub fn Round.shown_hat(self, seat: Seat) -> Color? { shown_in(@steps, seat) }
 
-fn shown_in(steps: [Step], seat: Seat) -> Color? {
+pub fn shown_in(steps: [Step], seat: Seat) -> Color? {
   claim (result is not none) == has_named(steps, seat)
 
   for step in steps {
@@ -118,21 +129,27 @@ fn shown_in(steps: [Step], seat: Seat) -> Color? {
   none
 }
 
-pub fn Round.has_swapped(self, seat: Seat) -> Bool {
-  @steps.any(step => step.turn.seat == seat and step.event is :swapped(_))
+pub fn Round.has_swapped(self, seat: Seat) -> Bool { swapped_in(@steps, seat) }
+
+fn swapped_in(steps: [Step], seat: Seat) -> Bool {
+  steps.any(step => step.turn.seat == seat and step.event is :swapped(_))
 }
 
 pub fn Round.points(self, seat: Seat) -> Int {
   @steps.sum(step => if step.turn.seat == seat { step.points() } else { 0 })
 }
 
-// Each player has one swap in a round, and a hat that's been named stays where it is.
 pub fn Round.refusal(self, player: Seat, swap: Swap) -> Refusal? {
-  claim (result is none) == may_swap(@steps, player, swap)
+  refusal_in(@steps, player, swap)
+}
 
-  if @has_swapped(player) { return :swap_used }
-  if @shown_hat(swap.rear) is not none { return :hat_named(swap.rear) }
-  if @shown_hat(swap.front) is not none { return :hat_named(swap.front) }
+// Each player has one swap in a round, and a hat that's been named stays where it is.
+pub fn refusal_in(steps: [Step], player: Seat, swap: Swap) -> Refusal? {
+  claim (result is none) == may_swap(steps, player, swap)
+
+  if swapped_in(steps, player) { return :swap_used }
+  if shown_in(steps, swap.rear) is not none { return :hat_named(swap.rear) }
+  if shown_in(steps, swap.front) is not none { return :hat_named(swap.front) }
   none
 }
 

@@ -1,26 +1,27 @@
 // Which swap a computer player orders. The choice rests on public knowledge alone. If it depended
 // on the player's own view, it would give that view away, and Knowledge would have to allow for it.
+// So nothing here is given a Round, which holds the real row.
 import ./hats { Seat, Swap, seats }
 import ./knowledge { Knowledge }
-import ./round { Round, Turn, lap_count }
+import ./round { Step, Turn, lap_count, refusal_in, shown_in }
 
 // Returns the swap that most improves the player's prospects, if any does.
-pub fn best_swap(round: Round, turn: Turn) -> Swap? {
-  claim if result is some(swap) { round.refusal(turn.seat, swap) is none }
+pub fn best_swap(knowledge: Knowledge, steps: [Step], turn: Turn) -> Swap? {
+  claim if result is some(swap) { refusal_in(steps, turn.seat, swap) is none }
 
   // The swap is only ordered if the player isn't certain, which everyone will then know.
-  var heard = copy round.knowledge
+  var heard = copy knowledge
   heard.hear(turn.seat, none)
 
   contenders = seats.filter(seat => {
-    round.shown_hat(seat) is none and (seat > turn.seat or turn.lap < lap_count - 1)
+    shown_in(steps, seat) is none and (seat > turn.seat or turn.lap < lap_count - 1)
   })
 
   var best: Swap? = none, best_advantage = advantage(heard, turn.seat, contenders)
   for rear in seats {
     for front in rear + 1..seats.size {
       swap = Swap { rear, front }
-      if round.refusal(turn.seat, swap) is not none { continue }
+      if refusal_in(steps, turn.seat, swap) is not none { continue }
       var after = copy heard
       after.follow(swap)
       new_advantage = advantage(after, turn.seat, contenders)

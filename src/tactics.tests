@@ -1,8 +1,10 @@
 import ./hats { Row, Supply }
+import ./round { Round }
 
 const supply = Supply { red: 3, blue: 3 }
 
-fn Round.best_swap_now(self) -> Swap? { best_swap(self, @turn else panic("the round is over")) }
+fn Round.best_swap_at(self, turn: Turn) -> Swap? { best_swap(@knowledge, @steps, turn) }
+fn Round.best_swap_now(self) -> Swap? { @best_swap_at(@turn else panic("the round is over")) }
 
 test "the back player takes a hat from a rival whom their silence would help" {
   var round = Round(supply, [:red, :red, :blue, :blue, :red], human: 4)
@@ -16,12 +18,12 @@ test "the back player takes a hat from a rival whom their silence would help" {
 
 test "nobody swaps on the round's last turn" {
   round = Round(supply, [:red, :red, :blue, :blue, :red], human: 0)
-  expect best_swap(round, Turn { lap: lap_count - 1, seat: 4 }) is none
+  expect round.best_swap_at(Turn { lap: lap_count - 1, seat: 4 }) is none
 }
 
 test "the choice gives nothing away about the real row" {
   (seat, lap) = (each(0..5), each(0..3))
   rows = supply.rows()
-  choices = rows.map(row => best_swap(Round(supply, row, human: 0), Turn { lap, seat }))
+  choices = rows.map(row => Round(supply, row, human: 0).best_swap_at(Turn { lap, seat }))
   expect choices.all(choice => choice == choices[0])
 }
