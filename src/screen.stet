@@ -147,3 +147,15 @@ pub fn verdict(leaders: [Player]) -> Text {
     else => "It's a tie between {listed(leaders.map(player => mention(player)))}."
   }
 }
+
+// Nobody peeks: if two games have gone the same way in public, and agree on the hats that the human
+// has seen, they look the same during play, whatever the other hats are.
+pub proof fn hidden_hats_do_not_show(a: Game, b: Game, steps_told: Size) {
+  require a.lineup == b.lineup, a.round.supply == b.round.supply, a.round.human == b.round.human
+  require a.round.steps == b.round.steps, a.round.turn == b.round.turn
+  require a.round.human_view() == b.round.human_view()
+
+  claim board(a) == board(b)
+  claim prompt(a) == prompt(b)
+  claim news(a, steps_told) == news(b, steps_told)
+}
