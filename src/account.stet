@@ -6,6 +6,8 @@ import ./round { Round }
 import ./screen { listed, mention, row_text }
 
 pub fn write(round: Round, lineup: Lineup) -> List<Text> {
+  proved require round.turn is none
+
   var rows_open = round.supply.rows().size
   var lines: List<Text> = [
     "--- Who knew what ---",

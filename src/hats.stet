@@ -58,10 +58,27 @@ spec fn number_of(row: Row) -> Int {
 
 // Draws five hats from the box. Each hat is as likely as any other, though each row is not.
 pub fn Supply.deal(self, edit rng: random.Rng) -> Row {
+  claim @allows(result)
+
   var box = List<Color>()
-  for color in Color.all { box.grow_by(@count(color), color) }
+  box.grow_by(@red, :red)
+  box.grow_by(@blue, :blue)
+  box.grow_by(@green, :green)
+  prove every color: Color { box.count_of(color) == @count(color) } by { cases color }
+  spec sorted_box = box
   rng.shuffle(edit box)
-  [box[0], box[1], box[2], box[3], box[4]]
+  prove every color: Color { box.count_of(color) == @count(color) } by {
+    permutation_count_of(box, sorted_box, color)
+  }
+
+  row: Row = [box[0], box[1], box[2], box[3], box[4]]
+  prove row[..] == box[..5]
+  prove every color: Color { count_worn(row, color) <= box.count_of(color) } by {
+    prove box == box[..5] + box[5..]
+    prove count_worn(row, color) == box[..5].count_of(color)
+  }
+
+  row
 }
 
 // Two different seats, whose hats trade heads.

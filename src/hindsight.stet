@@ -25,11 +25,15 @@ pub data Insight {
 
 // Returns the players who were certain before anyone had moved.
 pub fn certain_at_start(round: Round) -> List<Seat> {
+  proved require round.turn is none
+
   knowledge = Knowledge(round.supply)
   seats.filter(seat => knowledge.certainty(seat, round.dealt_row()) is not none)
 }
 
 pub fn insights(round: Round) -> List<Insight> {
+  proved require round.turn is none
+
   var found = List<Insight>(), row = round.dealt_row(), named = Set<Seat>()
   for index, step in round.steps {
     mover = step.turn.seat

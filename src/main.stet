@@ -49,6 +49,8 @@ fn take_turn(edit game: Game, edit input: io.Reader) {
 }
 
 fn play_round(edit game: Game, edit input: io.Reader) {
+  claim if succeeds { game.round.turn is none }
+
   print_paragraph(screen.round_heading(game.lineup))
   print_paragraph(screen.board(game))
   print_paragraph(screen.lap_heading(0))
@@ -68,6 +70,8 @@ fn play_round(edit game: Game, edit input: io.Reader) {
 // Offers the account of the round until the human moves on. Only a blank line does that, so that a
 // slip can't lose the account.
 fn take_break(game: Game, edit input: io.Reader) {
+  proved require game.round.turn is none
+
   onward = if game.is_last_round() { "to finish" } else { "for the next round" }
   loop {
     print_paragraph("Type why to see who knew what, or press Enter {onward}.")

@@ -91,6 +91,7 @@ pub type Round {
 
 pub fn Round.new(supply: Supply, dealt: Row, human: Seat) -> Round {
   require supply.allows(dealt)
+  proved require supply.allows(dealt)
 
   Round { supply, human, knowledge: Knowledge(supply), dealt, row: dealt }
 }
@@ -103,14 +104,17 @@ pub fn Round.human_view(self) -> View {
   @knowledge.view(@human, @row)
 }
 
+// No caller can ask for the deal, or for the final row, until the round is over.
 pub fn Round.dealt_row(self) -> Row {
   require @turn is none
+  proved require @turn is none
 
   @dealt
 }
 
 pub fn Round.final_row(self) -> Row {
   require @turn is none
+  proved require @turn is none
   claim result == row_after(@steps, @dealt)
 
   @row
