@@ -1,4 +1,7 @@
-import ./hats { Supply, Swap }
+import ./game { Player }
+import ./hats { Color, Supply, Swap }
+import ./model { Model }
+import ./replays { random_round, replay }
 
 const lineup = Lineup { round_index: 0 }
 const supply = Supply { red: 3, blue: 3 }
@@ -77,4 +80,118 @@ test "the account of a hat that's known at first sight" {
   lines = write(round, Lineup { round_index: 2 })
   expect lines.has("Certain at first sight: you.")
   expect lines.has("      Not red: every red hat was accounted for.")
+}
+
+// The rest of this file writes a second account, from the model alone.
+
+fn join_last(words: [Text], conjunction: Str) -> Text {
+  joined = words.join(", ")
+  (most, some(last)) = joined.cut_last(',') else return joined
+  "{most} {conjunction}{last}"
+}
+
+fn name_at(seat: Int, standing: Lineup) -> Text {
+  ["Ada", "Basil", "You", "Cleo", "Dev"][(seat + standing.round_index) % 5]
+}
+
+// Lists the players who pass the test after the heading, or says nothing if there are none.
+fn players_line(heading: Str, standing: Lineup, is_listed: fn(Int) -> Bool) -> List<Text> {
+  found = [0, 1, 2, 3, 4].filter(is_listed).map(seat => name_at(seat, standing).replace("Y", "y"))
+  if found.is_empty() { [] } else { ["{heading}: {join_last(found, "and")}."] }
+}
+
+fn Model.is_certain(self, seat: Int) -> Bool { @colors(seat).size == 1 }
+
+fn Model.row_text(self) -> Text { @row().map(color => color.name).join(" ") }
+
+// Why the mover at step `index` couldn't be wearing a color, when they hadn't seen their hat.
+fn reason_against(color: Color, round: Round, index: Int, standing: Lineup) -> Text {
+  mover = round.steps[index].turn.seat
+  for heard in 0..=index {
+    if replay(round, index, heard).colors(mover).has(color) { continue }
+    if heard == 0 {
+      return "Not {color.name}: every {color.name} hat was accounted for."
+    }
+
+    clue = round.steps[heard - 1]
+    would = if clue.event is :named(_, _) { "couldn't" } else { "would" }
+    speaker = name_at(clue.turn.seat, standing)
+    return "Not {color.name}, or {speaker} {would} have been certain at step {heard}."
+  }
+
+  panic("nothing rules it out")
+}
+
+fn modeled_reasoning(round: Round, index: Int, standing: Lineup) -> List<Text> {
+  mover = round.steps[index].turn.seat
+  is_named = round.steps[index].event is :named(_, _)
+  before = replay(round, index, index)
+  seen = before.hats_seen(mover)
+  var hats = seen.map(hat => "{hat?.name else "?"}")
+  hats[mover] = "[{hats[mover]}]"
+  var lines: List<Text> = ["{name_at(mover, standing)} had seen: {hats.join(" ")}"]
+
+  possible = before.colors(mover)
+  colors =
+    join_last(Color.all.filter(color => possible.has(color)).map(color => "{color.name}"), "or")
+  if seen[mover] is not none {
+    lines.push("That hat had been in sight before a swap, so it was {colors}.")
+  } else {
+    for color in round.supply.colors() {
+      if not possible.has(color) { lines.push(reason_against(color, round, index, standing)) }
+    }
+
+    guess = if is_named { ", so that was a guess" } else { "" }
+    lines.push(
+      if possible.size == 1 {
+        "So it had to be {colors}."
+      } else {
+        "It could have been {colors}{guess}."
+      }
+    )
+  }
+
+  if possible.size == 1 and not is_named { lines.push("You could have named it!") }
+  lines
+}
+
+fn modeled_effects(round: Round, index: Int, standing: Lineup) -> List<Text> {
+  before = replay(round, index, index)
+  after = replay(round, index + 1, index + 1)
+  var lines = List<Text>()
+  if round.steps[index].event is :swapped(_) { lines.push("The hats became: {after.row_text()}.") }
+  if after.rows().size != before.rows().size {
+    lines.push(
+      "For an onlooker, that left {after.rows().size} of {before.rows().size} arrangements."
+    )
+  }
+
+  named = round.steps[..index + 1]
+    .filter(step => step.event is :named(_, _))
+    .map(step => Int(step.turn.seat))
+  lines += players_line("Now certain", standing, seat => {
+    not named.has(seat) and not before.is_certain(seat) and after.is_certain(seat)
+  })
+
+  lines + players_line("Spoiled! No longer certain", standing, seat => {
+    not named.has(seat) and before.is_certain(seat) and not after.is_certain(seat)
+  })
+}
+
+test "every sentence of an account is what the model would say" (seed: u64, standing: Lineup) {
+  round = random_round(seed, standing.seat(Player.you))
+  start = replay(round, 0, 0)
+  var expected: List<Text> = [
+    "The deal was: {start.row_text()}.",
+    "The supply allowed {start.rows().size} arrangements.",
+  ]
+
+  expected += players_line("Certain at first sight", standing, seat => start.is_certain(seat))
+  for index, step in round.steps {
+    expected += ["", screen.narrate(index + 1, step, standing)]
+    details = modeled_reasoning(round, index, standing) + modeled_effects(round, index, standing)
+    expected += details.map(detail => "      {detail}")
+  }
+
+  expect write(round, standing)[2..] == expected
 }

@@ -1,42 +1,4 @@
-import random
-import ./model { Model }
-import ./round { Move }
-
-// Plays a round in which everyone swaps at random, and the human guesses too.
-fn random_round(seed: u64, human: Seat) -> Round {
-  var rng = random.new(seed)
-  supply = Supply { red: u8(rng.between(3, 4)), blue: 2, green: u8(rng.between(0, 2)) }
-  var round = Round(supply, supply.deal(edit rng), human)
-  while round.turn is some(turn) {
-    rear = rng.below(4)
-    swap = Swap { rear, front: rng.between(rear + 1, 4) }
-    is_swapping = rng.chance(0.5) and round.refusal(turn.seat, swap) is none
-    if turn.seat != human {
-      round.play_computer(if is_swapping { swap } else { none })
-    } else {
-      round.play_human(
-        if is_swapping { :swap(swap) } else if rng.chance(0.4) { :name(:red) } else { :pass }
-      )
-    }
-  }
-
-  round
-}
-
-// The model after `played` steps. It's deaf to what computers let on after the first `heard`.
-fn replay(round: Round, played: Int, heard: Int) -> Model {
-  var model = Model(round.supply, round.dealt_row())
-  for index, step in round.steps[..played] {
-    if index < heard and step.turn.seat != round.human { model.computer_speaks(step.turn.seat) }
-    match step.event {
-      :named(_, _) => model.hold_up(step.turn.seat)
-      :swapped(swap) => model.trade(swap.rear, swap.front)
-      :passed => {}
-    }
-  }
-
-  model
-}
+import ./replays { random_round, replay }
 
 test "who knew what agrees with the model" (seed: u64, human: Seat) {
   round = random_round(seed, human)

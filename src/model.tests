@@ -9,7 +9,11 @@ fn World.look_ahead(edit self) {
   for seat in 0..5 { @diaries[seat].extend(@row[seat + 1..]) }
 }
 
-pub type Model { worlds: List<World>, real: World }
+pub type Model {
+  worlds: List<World>,
+  real: World,
+  watchers: [Set<Int>; 5],  // Who has seen each real hat. This travels with the hat.
+}
 
 fn new_world(row: Row) -> World {
   var world = World { row, diaries: List.filled(5, List<Color>()) }
@@ -36,7 +40,25 @@ pub fn Model.new(supply: Supply, dealt: Row) -> Model {
   box.grow_by(supply.blue, :blue)
   box.grow_by(supply.green, :green)
   add_deals(edit rows, [], box)
-  Model { worlds: rows.map(row => new_world(row)), real: new_world(dealt) }
+  var model = Model {
+    worlds: rows.map(row => new_world(row)),
+    real: new_world(dealt),
+    watchers: [Set(), Set(), Set(), Set(), Set()],
+  }
+
+  model.note_watchers()
+  model
+}
+
+fn Model.note_watchers(edit self) {
+  for seat in 0..5 {
+    for behind in 0..seat { @watchers[seat].add(behind) }
+  }
+}
+
+// The hats that the player has had ahead of them, or has seen held up, wherever they now are.
+pub fn Model.hats_seen(self, player: Int) -> List<Color?> {
+  List.filled_by(5, seat => if @watchers[seat].has(player) { some(@real.row[seat]) } else { none })
 }
 
 fn Model.colors_in(self, world: World, seat: Int) -> Set<Color> {
@@ -59,6 +81,7 @@ pub fn Model.computer_speaks(edit self, seat: Int) {
 pub fn Model.hold_up(edit self, seat: Int) {
   color = @real.row[seat]
   @worlds.retain(world => world.row[seat] == color)
+  @watchers[seat].extend([0, 1, 2, 3, 4])
 }
 
 pub fn Model.trade(edit self, a: Int, b: Int) {
@@ -69,4 +92,6 @@ pub fn Model.trade(edit self, a: Int, b: Int) {
 
   @real.row.swap(a, b)
   @real.look_ahead()
+  @watchers.swap(a, b)
+  @note_watchers()
 }
