@@ -78,6 +78,15 @@ pub fn Model.computer_speaks(edit self, seat: Int) {
   @worlds = @worlds.filter(world => (@colors_in(world, seat).size == 1) == is_certain)
 }
 
+// Keeps the worlds in which the player isn't certain, whether or not the real one is among them.
+pub fn Model.suppose_unsure(edit self, seat: Int) {
+  @worlds = @worlds.filter(world => @colors_in(world, seat).size > 1)
+}
+
+pub fn Model.count_certain(self, seat: Int) -> Int {
+  @worlds.count(world => @colors_in(world, seat).size == 1)
+}
+
 pub fn Model.hold_up(edit self, seat: Int) {
   color = @real.row[seat]
   @worlds.retain(world => world.row[seat] == color)

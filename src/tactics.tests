@@ -1,4 +1,6 @@
 import ./hats { Row, Supply }
+import ./model { Model }
+import ./replays { random_round, replay }
 import ./round { Round }
 
 const supply = Supply { red: 3, blue: 3 }
@@ -26,4 +28,51 @@ test "the choice gives nothing away about the real row" {
   rows = supply.rows()
   choices = rows.map(row => Round(supply, row, human: 0).best_swap_at(Turn { lap, seat }))
   expect choices.all(choice => choice == choices[0])
+}
+
+// How far a position helps the mover and hinders the others, counting those with a turn to come.
+fn Model.prospects(self, turn: Turn, named: [Seat]) -> Int {
+  var total = 0
+  for seat in 0..5 {
+    is_finished = named.has(seat) or (turn.lap == 2 and seat <= turn.seat)
+    if not is_finished {
+      total += @count_certain(seat) * if seat == turn.seat { 1 } else { -1 }
+    }
+  }
+
+  total
+}
+
+fn check_choice(round: Round, index: Size) {
+  Step { turn, known_before, .. } = copy round.steps[index]
+  earlier = round.steps[..index]
+  named = earlier.filter(step => step.event is :named(_, _)).map(step => step.turn.seat)
+  is_spent = earlier.any(step => step.turn.seat == turn.seat and step.event is :swapped(_))
+  var model = replay(round, index, index)
+  model.suppose_unsure(turn.seat)
+
+  // Not swapping comes first, so that it wins a tie.
+  var options: List<(Swap?, Int)> = [(none, model.prospects(turn, named))]
+  for rear in 0..5 {
+    for front in rear + 1..5 {
+      if is_spent or named.has(rear) or named.has(front) { continue }
+      var after = copy model
+      after.trade(rear, front)
+      options.push((Swap { rear, front }, after.prospects(turn, named)))
+    }
+  }
+
+  expect best_swap(known_before, earlier, turn) == options.sorted_by(option => -option.1)[0].0
+}
+
+test "in each lap, a rival picks the swap that the model rates highest" {
+  set_time_limit(120s)
+  seed = each(0..12)
+  round = random_round(u64(seed), human: seed % 5)
+  for index in 1..round.steps.size { check_choice(round, index) }
+}
+
+test "and so it does at any step of any round" (seed: u64, human: Seat, at: Size) {
+  round = random_round(seed, human)
+  check_choice(round, at % round.steps.size)
 }
