@@ -4,6 +4,7 @@ expect parse("red", first) == :move(:name(:red))
 expect parse("  Name\tBLUE ", first) == :move(:name(:blue))
 expect parse("pass", first) == :move(:pass)
 expect parse("help", first) == :help
+expect parse("?", first) == :help
 expect parse("quit", first) == :quit
 expect parse("swap 5 1", first) == :move(:swap(Swap { rear: 0, front: 4 }))
 expect parse("swap me Dev", first) == :move(:swap(Swap { rear: 2, front: 4 }))
@@ -12,6 +13,8 @@ expect parse("swap me 3", first) fails :same_seat
 
 expect parse_break(" ") == :go_on
 expect parse_break("Why ") == :why
+expect parse_break("help") == :help and parse_break("?") == :help
+expect parse_break("QUIT") == :quit
 expect parse_break("whu") is none
 
 test "a swap needs two real seats" {

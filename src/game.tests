@@ -68,8 +68,32 @@ test "a total is the sum of the points from that player's seat in each round" (
 }
 
 test "a seed deals the same hats however the game is played" (seed: u64) {
-  expect finished_game(seed, :idler).round.dealt_row()
-    == finished_game(seed, :duelist).round.dealt_row()
+  var idle = Game(seed), eager = Game(seed)
+  for index in 0..5 {
+    if index > 0 {
+      idle.next_round()
+      eager.next_round()
+    }
+
+    idle.finish_round(:idler)
+    eager.finish_round(:duelist)
+    expect idle.round.dealt_row() == eager.round.dealt_row()
+  }
+}
+
+test "wherever they stand, Basil is the quickest to swap, and Ada the slowest" {
+  round_index = each(0..5)
+  games = List.filled_by(200, seed => start_round(u64(seed), round_index, [0; seat_count]))
+  rivals = [Player.ada, :basil, :cleo, :dev]
+  expect rivals.sorted_by(rival => games.count(game => game.is_hasty[game.lineup.seat(rival)]))
+    == [:ada, :dev, :cleo, :basil]
+}
+
+test "a rival who isn't hasty holds back in the first lap only" {
+  (lap, is_hasty) = (each(0..3), each(false, true))
+  knowledge = Knowledge(Supply { red: 3, blue: 3 })
+  plan = planned_swap(knowledge, [], Turn { lap, seat: 0 }, [is_hasty; seat_count])
+  expect (plan is none) == (lap == 0 and not is_hasty)
 }
 
 fn points_in_100_games(style: Style) -> Int {

@@ -46,6 +46,13 @@ test "a slip, or a call for help, costs neither the turn nor points" with scenar
   })
 }
 
+test "help between rounds prints the rules, and doesn't go on" with scenarios {
+  with_game(() => {
+    output = play("red\nhelp\n")
+    expect output.count("Five people stand in a line") == 2 and not output.contains("Round 2")
+  })
+}
+
 test "a second swap is refused" with scenarios {
   with_game(() => {
     expect play("swap me dev\nswap 1 3\n").contains("You've used your swap for this round.")

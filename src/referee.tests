@@ -10,6 +10,7 @@ type Referee {
   steps: Int = 0,
   position: Int = 0,  // Of the next turn, among a round's fifteen.
   laps_announced: Int = 0,
+  steps_at_last_board: Int? = none,
   round_points: Map<Text, Int> = Map(),
   totals: Map<Text, Int> = Map(),
 }
@@ -93,7 +94,7 @@ fn Referee.status_cell(self, seat: Int) -> Text {
 }
 
 fn Referee.prompt(self, supply: Str) -> Text {
-  expect @position % 5 == @human()
+  expect @position % 5 == @human() and @steps_at_last_board == @steps
   green = if supply.contains("green") { ", green" } else { "" }
   can_swap = not @swappers.has(@human()) and @hats.count(hat => not hat.is_named) >= 2
   "Your turn: red, blue{green}{if can_swap { ", swap SEAT SEAT" } else { "" }} or pass?"
@@ -109,7 +110,10 @@ fn Referee.follow_play(edit self, play: Str, supply: Str) {
       ["Player", ..] => "Player {@players.join(" ")}"
       ["Hat", seat, "has", ..] if @hats[seat_of(seat)].is_named =>
         "Hat {seat} has been named, so it stays where it is."
-      ["Hat", ..] => "Hat {List.filled_by(5, seat => @hat_cell(seat)).join(" ")}"
+      ["Hat", ..] => {
+        @steps_at_last_board = @steps
+        "Hat {List.filled_by(5, seat => @hat_cell(seat)).join(" ")}"
+      }
       ["named" | "swap" | "has", ..] => List.filled_by(5, seat => @status_cell(seat)).join(" ")
       ["Lap", ..] => {
         @laps_announced += 1

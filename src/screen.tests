@@ -55,6 +55,9 @@ test "the prompt offers a swap only while there are two hats to trade" {
   expect prompt(game) == "Your turn: red, blue or pass?"
 }
 
+expect rules().contains("for 3 laps") and rules().contains("you score 5, 3 or 2, by the lap")
+expect rules().contains("lose 5.")
+
 expect verdict([:you]) == "You win!"
 expect verdict([:dev]) == "Dev wins."
 expect verdict([:ada, :you, :dev]) == "It's a tie between Ada, you and Dev."
