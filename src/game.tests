@@ -159,3 +159,36 @@ test "nor does it, whatever the human does" (seed: u64, round_index: RoundIndex,
   set_time_limit(120s)
   check_every_deal(seed, round_index, moves)
 }
+
+// Returns a round's deal, which can only be read once it's over, and who was hasty in it.
+fn deal_and_haste(seed: u64, round_index: RoundIndex) -> (Row, [Bool; seat_count]) {
+  var game = start_round(seed, round_index, [0; seat_count])
+  while game.round.turn is some(turn) {
+    if turn.seat == game.round.human {
+      game.round.play_human(:name(:red))
+    } else {
+      game.round.play_computer(none)
+    }
+  }
+
+  (game.round.dealt_row(), game.is_hasty)
+}
+
+// The proof about rivals takes their haste as given, so it can't see a peek here.
+test "whether a rival is hasty has nothing to do with any hat" {
+  set_time_limit(120s)
+  lineup = Lineup { round_index: each(0..5) }
+  draws = List.filled_by(600, seed => deal_and_haste(u64(seed), lineup.round_index))
+  for seat in seats {
+    for color in Color.all {
+      matching = draws.filter(((dealt, _)) => dealt[seat] == color)
+      for player in Player.all {
+        hasty = F64(matching.count(((_, is_hasty)) => is_hasty[lineup.seat(player)]))
+        mean = F64(matching.size) * player.haste
+
+        // Four standard deviations.
+        expect (hasty - mean).abs() <= 4.0 * (mean * (1.0 - player.haste)).sqrt()
+      }
+    }
+  }
+}
