@@ -64,17 +64,12 @@ pub fn Supply.deal(self, edit rng: random.Rng) -> Row {
   box.grow_by(@red, :red)
   box.grow_by(@blue, :blue)
   box.grow_by(@green, :green)
-  prove every color: Color { box.count_of(color) == @count(color) } by { cases color }
-  spec sorted_box = box
+  prove every color: Color { box.count_of(color) == @count(color) }
   rng.shuffle(edit box)
-  prove every color: Color { box.count_of(color) == @count(color) } by {
-    permutation_count_of(box, sorted_box, color)
-  }
+  prove every color: Color { box.count_of(color) == @count(color) }
 
   row: Row = [box[0], box[1], box[2], box[3], box[4]]
-  prove row[..] == box[..5]
   prove every color: Color { count_worn(row, color) <= box.count_of(color) } by {
-    prove box == box[..5] + box[5..]
     prove count_worn(row, color) == box[..5].count_of(color)
   }
 

@@ -2,8 +2,8 @@
 // screen can ask only for the human's view of it.
 import ./hats { Color, Row, Seat, Supply, Swap, count_worn, seat_count }
 import ./history {
-  across, has_named, is_next_turn, may_swap, position, swaps_by, has_seen, is_certain, is_possible,
-  looks_the_same, row_after, was_certain,
+  across, has_named, has_seen, is_certain, is_next_turn, is_possible, may_swap, row_after, swaps_by,
+  was_certain,
 }
 import ./knowledge { Knowledge, View }
 
@@ -186,6 +186,7 @@ pub fn Round.play_computer(edit self, swap: Swap?) {
 
   claim @steps.size == (old @steps).size + 1 and @steps.last()?.turn == old @turn
 
+  // Unless it names its hat, it does as it was told.
   claim any move: Move {
     @follows(old self, move) and (move is :name(_) or move == quiet_move(swap))
   }
@@ -247,13 +248,10 @@ spec fn Round.looks_real_to(self, watcher: Seat, row: Row) -> Bool {
   }
 }
 
+// Certainty as Knowledge works it out is certainty as the round's history defines it.
 proof fn settles_when_certain(round: Round, seat: Seat, row: Row) {
   claim round.knowledge.settles(seat, row)
     == is_certain(round.supply, round.human, round.steps, seat, row)
-
-  prove every other: Row {
-    round.knowledge.confuses(seat, row, other) == looks_the_same(round.steps, seat, row, other)
-  }
 }
 
 // True if the mover would have spoken up, or kept quiet, in the same way with the hats in `row`.
@@ -301,6 +299,8 @@ fn Round.play(edit self, move: Move, take heard: Knowledge) {
   }
 
   step = Step { turn, event, known_before }
+
+  // The open rows are those that were heard, carried across the step, that have any hat it showed.
   prove every row: Row {
     @knowledge.rows.has(row)
       == ((old heard).rows.has(across(step, row))
