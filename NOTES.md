@@ -29,9 +29,10 @@
 - The board remembers for you. A hat that you saw before it moved onto or behind you is marked `seen`.
 - After each round, the back player walks to the front. You stand in seats 3, 2, 1, 5 and 4.
 - The supplies, as red, blue and green, are 3-3-0, 4-3-0, 4-2-1, 3-2-1 and 2-2-2, in that order.
-- The highest total wins, and a tie stands.
+- The highest total wins, and a tie stands. The score table puts the highest total first, and lists
+  players who are level as they stood in the first round.
 - A line that isn't understood, a refused swap or a color that isn't in the supply costs nothing,
-  and you're asked again. Case doesn't matter, and `name red` is the same as `red`.
+  and you're asked again. Case doesn't matter, `name red` is the same as `red`, and `?` as `help`.
 - Between rounds only a blank line goes on. The end of the input is the same as `quit`, which exits
   with 0. Nothing is saved.
 - A seed deals the same hats however you play. The first line printed gives the seed.

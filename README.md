@@ -33,20 +33,43 @@ With seed 7, type `red` and then `why`. The account includes:
           Now certain: you.
 
 ## What's proved
-These hold for every supply, deal and sequence of moves:
-- A computer player names a color on its turn exactly when every arrangement that's still open, and
-  that matches the hats it has seen, gives it that color. It's never wrong.
+These hold for every supply, deal and sequence of moves. src/history.stet defines their terms from
+what has happened in the round, apart from the code that plays it.
+
+**Knowledge**
+- A player has seen just the hats that are, or have been, ahead of them.
+- The open arrangements are just those that come from the supply, have each hat that was held up,
+  and would have made each computer player certain on just the turns when it named its hat.
+- A computer player names a color on its turn exactly when every open arrangement that matches the
+  hats it has seen gives it that color. It's never wrong.
 - The real arrangement is never ruled out, whatever you do.
-- Swaps never change how many hats of each color there are.
-- The open arrangements start as exactly those that the supply allows.
+
+**Moves**
+- A deal comes from the supply, and hats move only as the swaps say. Swaps never change how many
+  hats of each color there are.
+- Turns go from back to front for three laps, and nobody misses one until they've named their hat.
+  The rivals' moves always come to an end, at your turn or at the end of the round.
+- Nobody swaps twice in a round, or moves a hat that's been held up. Your move is refused only for
+  that, or for a color that isn't in the supply, and then nothing changes. Otherwise it's played.
+
+**Nobody peeks**
+- Whether a rival who isn't certain swaps, and which hats, is decided by the moves so far, what
+  everyone knows, and whether it's hasty in this round.
+- The board, the prompt and the news of each move are the same, whatever the hats are that you
+  haven't seen, so long as the round has gone the same way in public.
+- Nothing asks a round for its deal or its final row until it's over.
 
 ## What's only tested
-- That each move closes just the arrangements that it should, and that players have seen just the
-  hats that they should. Each kind of update is proved by itself, but that a round makes the right
-  ones is tested, against a slow model of knowledge on rounds of random moves.
-- That the account tells the truth, against the same model.
-- That the board hides what you haven't seen, and that a rival's choice of swap gives nothing away.
-- Turn order, the limits on swaps, scores, commands and the wording on the screen.
+- That haste has nothing to do with the deal, by counting over many seeds. The proof about rivals
+  takes haste as given. Nor does it cover how often the list of open arrangements holds each one,
+  or in what order. A test plays every deal of a round side by side, and finds that the rivals give
+  away nothing but who was certain.
+- That the program prints nothing else during play, and that what it prints is right. A referee
+  reads whole games, and checks each board, step, final row, score table and verdict.
+- That the account tells the truth. Each of its sentences about who knew what is compared with a
+  slow model of knowledge, on rounds of random moves.
+- That a rival picks its best swap, against the same model.
+- Points, the seats and supplies of each round, seeds, commands and the wording on the screen.
 
-That a deal comes from the supply, and that the hats are revealed only once the round is over, are
-checked at run time.
+It isn't proved that the program never panics. That a move is made in its turn, and that a round is
+over before the next begins, are checked at run time.
