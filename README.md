@@ -57,13 +57,14 @@ what has happened in the round, apart from the code that plays it.
   everyone knows, and whether it's hasty in this round.
 - The board, the prompt and the news of each move are the same, whatever the hats are that you
   haven't seen, so long as the round has gone the same way in public.
+- The list of open arrangements, which the rivals and the screen can read, is fixed by what has
+  happened in public. So neither its order nor a repeat in it can point to the real one.
 - Nothing asks a round for its deal or its final row until it's over.
 
 ## What's only tested
 - That haste has nothing to do with the deal, by counting over many seeds. The proof about rivals
-  takes haste as given. Nor does it cover how often the list of open arrangements holds each one,
-  or in what order. A test plays every deal of a round side by side, and finds that the rivals give
-  away nothing but who was certain.
+  takes haste as given. A test also plays every deal of a round side by side, and finds that the
+  rivals give away nothing but who was certain.
 - That the program prints nothing else during play, and that what it prints is right. A referee
   reads whole games, and checks each board, step, final row, score table and verdict.
 - That the account tells the truth. Each of its sentences about who knew what is compared with a

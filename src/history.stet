@@ -51,6 +51,14 @@ pub spec fn is_possible(supply: Supply, human: Seat, steps: [Step], row: Row) ->
       or (last.event is :named(_, _)) == is_certain(supply, human, earlier, mover, before))
 }
 
+// The possible rows in the supply's own order, each as often as the supply lists it.
+pub spec fn possible_rows(supply: Supply, human: Seat, steps: [Step]) -> List<Row> {
+  last = steps.last() else return supply.rows()
+  possible_rows(supply, human, steps[..steps.size - 1])
+    .filter(row => is_possible(supply, human, steps, across(last, row)))
+    .map(row => across(last, row))
+}
+
 // True if, with the hats in `row`, every arrangement that's consistent with the player's knowledge
 // gives them the same color.
 pub spec fn is_certain(supply: Supply, human: Seat, steps: [Step], player: Seat, row: Row) -> Bool {

@@ -21,6 +21,7 @@ pub type Knowledge {
 
 pub fn Knowledge.new(supply: Supply) -> Knowledge {
   claim every row: Row { result.rows.has(row) == supply.allows(row) }
+  claim result.rows == supply.rows()
   claim every watcher: Seat, seat: Seat { result.seen[watcher][seat] == (seat > watcher) }
 
   Knowledge {
@@ -105,6 +106,7 @@ pub fn Knowledge.hear(edit self, seat: Seat, said: Color?) {
     @rows.has(row) == ((old self).rows.has(row) and (old self).certainty(seat, row) == said)
   }
 
+  claim @rows == (old @rows).filter(row => @rows.has(row))
   claim @seen == old @seen
 
   @rows = @rows.filter(row => @certainty(seat, row) == said)
@@ -116,6 +118,7 @@ pub fn Knowledge.show(edit self, seat: Seat, color: Color) {
     @rows.has(row) == ((old @rows).has(row) and row[seat] == color)
   }
 
+  claim @rows == (old @rows).filter(row => @rows.has(row))
   claim @seen == old @seen
 
   @rows.retain(row => row[seat] == color)

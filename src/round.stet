@@ -2,8 +2,8 @@
 // screen can ask only for the human's view of it.
 import ./hats { Color, Row, Seat, Supply, Swap, count_worn, seat_count }
 import ./history {
-  across, has_named, has_seen, is_certain, is_next_turn, is_possible, may_swap, row_after, swaps_by,
-  was_certain,
+  across, has_named, has_seen, is_certain, is_next_turn, is_possible, may_swap, possible_rows,
+  row_after, swaps_by, was_certain,
 }
 import ./knowledge { Knowledge, View }
 
@@ -71,6 +71,11 @@ pub type Round {
     every row: Row {
       step.known_before.rows.has(row) == is_possible(@supply, @human, @steps[..index], row)
     }
+  }
+  // Neither the order of those lists nor a repeat in them can hint at which row is the real one.
+  claim @knowledge.rows == possible_rows(@supply, @human, @steps)
+  claim every index, step in @steps {
+    step.known_before.rows == possible_rows(@supply, @human, @steps[..index])
   }
   // A computer player names its hat on just the turns when it's certain.
   claim every index, step in @steps {
@@ -273,6 +278,7 @@ fn Round.play(edit self, move: Move, take heard: Knowledge) {
   }
 
   proved require heard.seen == @knowledge.seen
+  proved require heard.rows == @knowledge.rows.filter(row => heard.rows.has(row))
   proved require if @turn is some(turn) {
     every row: Row {
       if move is not :name(_) or row[turn.seat] == @row[turn.seat] {
@@ -309,7 +315,35 @@ fn Round.play(edit self, move: Move, take heard: Knowledge) {
 
   @steps.push(step)
   prove @steps[..@steps.size - 1] == old @steps
+  prove every row: Row {
+    @knowledge.rows.has(row) == is_possible(@supply, @human, @steps, row)
+  }
+
+  // The rows that survive the step keep their order.
+  spec last = @steps[@steps.size - 1]
+  spec earlier = old @knowledge.rows
+  spec kept = if move is :name(_) { @knowledge.rows } else { (old heard).rows }
+  prove kept == earlier.filter(row => kept.has(row)) by {
+    if move is :name(_) { sifted_twice(earlier, (old heard).rows, kept) }
+  }
+
+  prove kept == earlier.filter(row => is_possible(@supply, @human, @steps, across(last, row))) by {
+    filter_same(
+      earlier,
+      row => kept.has(row),
+      row => is_possible(@supply, @human, @steps, across(last, row)),
+    )
+  }
+
+  prove @knowledge.rows == kept.map(row => across(last, row))
+
   @turn = turn_after(turn, @steps)
+}
+
+proof fn sifted_twice(rows: [Row], first: [Row], second: [Row]) {
+  require every row in second { first.has(row) }
+  claim rows.filter(row => first.has(row)).filter(row => second.has(row))
+    == rows.filter(row => second.has(row))
 }
 
 fn turn_after(last: Turn, steps: [Step]) -> Turn? {
