@@ -67,6 +67,7 @@ what has happened in the round, apart from the code that plays it.
   rivals give away nothing but who was certain.
 - That the program prints nothing else during play, and that what it prints is right. A referee
   reads whole games, and checks each board, step, final row, score table and verdict.
+- That the move that's played or refused is the one you typed. The referee reads your lines too.
 - That the account tells the truth. Each of its sentences about who knew what is compared with a
   slow model of knowledge, on rounds of random moves.
 - That a rival picks its best swap, against the same model.

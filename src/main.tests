@@ -121,6 +121,25 @@ fn input_of(session: Session) -> Text {
   (lines + List.filled(15, "pass")).map(line => "{line}\nwhy\n\n").join("")
 }
 
+fn play_refereed(seed: u64, session: Session) {
+  input = input_of(session)
+  referee.check_game(input, run_command("--seed {seed}", input: input).stdout)
+}
+
 test "a referee agrees with all that a game prints" (seed: u64, session: Session) with scenarios {
-  with_game(() => referee.check_game(run_command("--seed {seed}", input: input_of(session)).stdout))
+  with_game(() => play_refereed(seed, session))
+}
+
+// A random session often runs out before the later rounds, which are the only ones with green hats.
+test "each move that's typed is played or rightly refused, in every round" with scenarios {
+  var moves: List<Typed> = [:pass, :name(:red), :name(:blue), :name(:green)]
+  for a in 0..5 {
+    for b in 0..5 { moves.push(:swap(a, b)) }
+  }
+
+  with_game(() => {
+    for seed, move in moves {
+      play_refereed(u64(seed), List.filled_by(40, at => if at % 2 == 0 { move } else { :pass }))
+    }
+  })
 }

@@ -1,5 +1,6 @@
-// A referee who reads all that a finished game printed, and follows it with hats and a score sheet
-// of their own. They share nothing with the program, and learn each deal from its account.
+// A referee who reads all that was typed and printed in a finished game, and follows it with hats
+// and a score sheet of their own. They share nothing with the program, and learn each deal from its
+// account.
 
 data Hat { color: Text, is_seen: Bool = false, is_named: Bool = false }  // Seen by the human.
 
@@ -100,16 +101,45 @@ fn Referee.prompt(self, supply: Str) -> Text {
   "Your turn: red, blue{green}{if can_swap { ", swap SEAT SEAT" } else { "" }} or pass?"
 }
 
+// Returns why the line that the human typed can't be played, if it can't.
+fn Referee.objection(self, typed: [Str], supply: Str) -> Text? {
+  match typed {
+    ["green"] if not supply.contains("green") => "There are no green hats in this round."
+    ["red" | "blue" | "green" | "pass"] => none
+    ["swap", a, b] => {
+      if a == b { return "A swap takes two different seats." }
+      if @swappers.has(@human()) { return "You've used your swap for this round." }
+      named = try [seat_of(a), seat_of(b)].filter(seat => @hats[seat].is_named).min()
+      "Hat {named + 1} has been named, so it stays where it is."
+    }
+    else => "Type a color, pass, swap and two seats, help or quit."
+  }
+}
+
+// Takes in the answer to a typed line. Unless there's an objection, it has to be that very move.
+fn Referee.follow_answer(edit self, words: [Str], typed: [Str], supply: Str) -> Text {
+  if @objection(typed, supply) is some(objection) { return objection }
+  move: Text = match typed {
+    ["pass"] => "You pass."
+    ["swap", a, b] => "You swap hats {[a, b].sorted().join(" and ")} "
+    else => "You name {typed[0]}."
+  }
+
+  step = @follow_step(words)
+  expect step.contains(move)
+  step
+}
+
 // Every line has to be one that the referee would have written, so nothing else can be let slip.
-fn Referee.follow_play(edit self, play: Str, supply: Str) {
+fn Referee.follow_play(edit self, play: Str, edit unread: List<Str>, supply: Str) {
+  var unanswered: Str? = none
   for line in play.lines().filter(line => not line.is_blank()) {
     words = line.words().list()
     expected: Text = match words {
+      _ if unanswered is some(typed) => @follow_answer(words, typed.words().list(), supply)
       ["Supply", ..] => "Supply {supply}"
       ["Seat", ..] => "Seat 1 (back) 2 3 4 5 (front)"
       ["Player", ..] => "Player {@players.join(" ")}"
-      ["Hat", seat, "has", ..] if @hats[seat_of(seat)].is_named =>
-        "Hat {seat} has been named, so it stays where it is."
       ["Hat", ..] => {
         @steps_at_last_board = @steps
         "Hat {List.filled_by(5, seat => @hat_cell(seat)).join(" ")}"
@@ -120,14 +150,15 @@ fn Referee.follow_play(edit self, play: Str, supply: Str) {
         "Lap {@position / 5 + 1} of 3, for {[5, 3, 2][@position / 5]} points"
       }
       ["Your", ..] => @prompt(supply)
-      ["You've", ..] if @swappers.has(@human()) => "You've used your swap for this round."
-      ["There", ..] if not supply.contains("green") => "There are no green hats in this round."
-      ["Type", ..] => "Type a color, pass, swap and two seats, help or quit."
-      ["A", ..] => "A swap takes two different seats."
-      else => @follow_step(words)
+      else => {
+        expect @position % 5 != @human()
+        @follow_step(words)
+      }
     }
 
     expect words.join(" ") == expected
+    unanswered = if words is ["Your", ..] { unread.remove(0) } else { none }
+    if unanswered == "help" { unanswered = none }  // Its answer has been cut from `play`.
   }
 
   expect @position == 15
@@ -158,8 +189,8 @@ fn Referee.verdict(self) -> Text {
 }
 
 // The game has to be one in which each round's account was asked for.
-pub fn check_game(output: Str) {
-  var referee = Referee {}
+pub fn check_game(input: Str, output: Str) {
+  var referee = Referee {}, unread = input.lines()
   rules = between(output, "\n\n", "\n\n=== Round")
   without_help = output.replace(rules, "")
   rounds = without_help.split_text("=== Round ").list()[1..]
@@ -168,9 +199,11 @@ pub fn check_game(output: Str) {
     referee.deal(between(round, "The deal was: ", "."))
     referee.follow_play(
       between(round, "{index + 1} of 5 ===", "The round is over."),
+      edit unread,
       supplies[index],
     )
     referee.check_ending(between(round, "The round is over.", "Type why"))
+    while unread.remove(0) != "" {}  // Only a blank line ends the break.
     referee.players.push(referee.players.remove(0))
   }
 
