@@ -192,3 +192,23 @@ test "whether a rival is hasty has nothing to do with any hat" {
     }
   }
 }
+
+// Haste that rests on a pattern, such as two hats that match, needn't show in any one hat's color.
+test "nor with the deal as a whole" {
+  set_time_limit(120s)
+  lineup = Lineup { round_index: each(0..5) }
+  draws = List.filled_by(1000, seed => deal_and_haste(u64(seed), lineup.round_index))
+  by_deal = draws.group_by(((dealt, _)) => dealt)
+  for rival in [Player.ada, :basil, :cleo, :dev] {
+    var chi_squared = 0.0
+    for _, alike in by_deal {
+      hasty = F64(alike.count(((_, is_hasty)) => is_hasty[lineup.seat(rival)]))
+      mean = F64(alike.size) * rival.haste
+      chi_squared += (hasty - mean).powi(2) / (mean * (1.0 - rival.haste))
+    }
+
+    // By chance alone, each deal adds 1 with a variance of about 2. Allow four standard deviations.
+    deals = F64(by_deal.size)
+    expect chi_squared <= deals + 4.0 * (2.0 * deals).sqrt()
+  }
+}
