@@ -7,7 +7,9 @@ import ./round { Round }
 // Plays a round in which everyone swaps at random, and the human guesses too.
 pub fn random_round(seed: u64, human: Seat) -> Round {
   var rng = random.new(seed)
-  supply = Supply { red: u8(rng.between(3, 4)), blue: 2, green: u8(rng.between(0, 2)) }
+  (red, blue) = (rng.between(2, 4), rng.between(2, 3))
+  green = rng.between(max(5 - red - blue, 0), 2)  // There has to be a hat for everyone.
+  supply = Supply { red: u8(red), blue: u8(blue), green: u8(green) }
   var round = Round(supply, supply.deal(edit rng), human)
   while round.turn is some(turn) {
     rear = rng.below(4)
