@@ -37,7 +37,7 @@ These hold for every supply, deal and sequence of moves. src/history.stet define
 what has happened in the round, apart from the code that plays it.
 
 **Knowledge**
-- A player has seen just the hats that are, or have been, ahead of them.
+- Apart from hats that were held up, a player has seen just those that have been ahead of them.
 - The open arrangements are just those that come from the supply, have each hat that was held up,
   and would have made each computer player certain on just the turns when it named its hat.
 - A computer player names a color on its turn exactly when every open arrangement that matches the

@@ -340,6 +340,7 @@ fn Round.play(edit self, move: Move, take heard: Knowledge) {
   @turn = turn_after(turn, @steps)
 }
 
+// Naming a hat sifts the rows twice, as it's heard and as it's shown. The second sieve is enough.
 proof fn sifted_twice(rows: [Row], first: [Row], second: [Row]) {
   require every row in second { first.has(row) }
   claim rows.filter(row => first.has(row)).filter(row => second.has(row))
