@@ -6,6 +6,12 @@
   would leave a person almost nothing to reason from.
 - **Is "as soon as they are certain" in turn or out of turn?** Here it's on the computer player's
   first turn at which it's certain. If it could call out at once, no swap could spoil its deduction.
+- **Should the account give every step of a deduction?** Here "Not blue, or …" cites only the last
+  step that was needed, and takes the earlier ones as known. About four in ten such lines also rest
+  on an earlier step. With seed 2, pass three times and type `why`: at step 9 Dev rules out blue by
+  step 4, but needs step 1 too. The other reading would list each step, and make the account longer.
+- **Should the seed be kept back until the game ends?** Here it's on the first line, so a game that's
+  cut short can be replayed. But a player can run a second copy with it, and read all five deals.
 
 ## Rules that must always hold
 1. A computer player names its hat only when every arrangement consistent with its knowledge agrees,
