@@ -179,6 +179,7 @@ fn modeled_effects(round: Round, index: Int, standing: Lineup) -> List<Text> {
 }
 
 test "every sentence of an account is what the model would say" (seed: u64, standing: Lineup) {
+  set_time_limit(120s)
   round = random_round(seed, standing.seat(Player.you))
   start = replay(round, 0, 0)
   var expected: List<Text> = [

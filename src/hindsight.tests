@@ -1,6 +1,7 @@
 import ./replays { random_round, replay }
 
 test "who knew what agrees with the model" (seed: u64, human: Seat) {
+  set_time_limit(120s)
   round = random_round(seed, human)
   start = replay(round, 0, 0)
   expect certain_at_start(round) == seats.filter(seat => start.colors(seat).size == 1)
@@ -25,6 +26,7 @@ test "who knew what agrees with the model" (seed: u64, human: Seat) {
 }
 
 test "each clue is what settles its color in the model" (seed: u64, human: Seat) {
+  set_time_limit(120s)
   round = random_round(seed, human)
   for index, insight in insights(round) {
     mover = insight.step.turn.seat

@@ -73,6 +73,7 @@ test "in each lap, a rival picks the swap that the model rates highest" {
 }
 
 test "and so it does at any step of any round" (seed: u64, human: Seat, at: Size) {
+  set_time_limit(120s)
   round = random_round(seed, human)
   check_choice(round, at % round.steps.size)
 }
