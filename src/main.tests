@@ -80,6 +80,26 @@ test "each round's account is there for the asking, but not before the round is 
   })
 }
 
+// Returns what the account that `input` asks for says about one step, without its margin.
+fn account_of_step(number: Int, seed: Int, input: Str) -> Text {
+  outcome = run_command("--seed {seed}", input: "{input}\nwhy\nquit\n")
+  expect outcome.exit_code == 0 and outcome.stderr == ""
+  (_, some(account)) = outcome.stdout.cut_text("Who knew what") else panic("there's no account")
+  paragraph = account.split_text("\n\n").list()[number]
+  paragraph.lines()[1..].map(line => line.trim_prefix("      ")).join("\n")
+}
+
+test "a reason gives every step that it rests on" with scenarios {
+  with_game(() => {
+    expect account_of_step(9, seed: 2, input: "pass\npass\npass") == """
+      Dev had seen: ? red ? blue [?]
+      Not blue, or Ada would have been certain at step 1,
+        or Cleo would have been certain at step 4.
+      So it had to be red.
+      """
+  })
+}
+
 test "a wrong option exits with 2" with scenarios {
   with_game(() => { expect run_command("--seed many").exit_code == 2 })
 }
