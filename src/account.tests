@@ -1,7 +1,8 @@
 import ./game { Player }
-import ./hats { Color, Supply, Swap }
+import ./hats { Color, Row, Supply, Swap, seats }
 import ./model { Model }
 import ./replays { random_round, replay }
+import ./round { Step }
 
 const lineup = Lineup { round_index: 0 }
 const supply = Supply { red: 3, blue: 3 }
@@ -80,6 +81,70 @@ test "the account of a hat that's known at first sight" {
   lines = write(round, Lineup { round_index: 2 })
   expect lines.has("Certain at first sight: you.")
   expect lines.has("      Not red: every red hat was accounted for.")
+}
+
+// Plays the round's moves again with another deal. Returns the number of the first step at which a
+// rival does something else, if there is one.
+fn first_difference(round: Round, dealt: Row) -> Int? {
+  var other = Round(round.supply, dealt, round.human)
+  for index, step in round.steps {
+    swap: Swap? = if step.event is :swapped(ordered) { ordered } else { none }
+    if step.turn.seat != round.human {
+      other.play_computer(swap)
+      if (other.steps[index].event is :named(_, _)) != (step.event is :named(_, _)) {
+        return index + 1
+      }
+    } else {
+      other.play_human(match step.event {
+        :named(said, _) => :name(said)
+        :swapped(ordered) => :swap(ordered)
+        :passed => :pass
+      })
+    }
+  }
+
+  none
+}
+
+// True if, after the swaps in `earlier`, the deal has each of these hats, where "?" may be any.
+fn ends_as(dealt: Row, earlier: [Step], hats: [Str]) -> Bool {
+  var row = dealt
+  for step in earlier {
+    if step.event is :swapped(swap) { row.swap(swap.rear, swap.front) }
+  }
+
+  seats.all(seat => hats[seat] == "?" or hats[seat] == row[seat].name)
+}
+
+// Checks the printed reasons as a player would on paper, by trying each deal that they rule out.
+fn check_reasons(round: Round) {
+  differences = Map.of(round.supply.rows(), dealt => (dealt, first_difference(round, dealt)))
+  paragraphs = write(round, lineup).join("\n").split_text("\n\n").map(text => "{text}")[1..]
+  for index, paragraph in paragraphs {
+    (_, some(seen)) = paragraph.lines()[1].cut(':') else panic("nothing was seen")
+    for color in Color.all {
+      (_, some(rest)) = paragraph.cut_text("Not {color.name}") else continue
+      (reason, _) = rest.cut('.')
+      cited = reason.words().filter_map(word => word.trim_suffix(",").to_int())
+
+      var hats = seen.words().list()
+      hats[round.steps[index].turn.seat] = color.name
+      var needed = Set<Int>()
+      for dealt, difference in differences {
+        if not ends_as(dealt, round.steps[..index], hats) { continue }
+        step = difference else panic("nothing rules out {dealt}")
+        expect step <= index
+        needed.add(step)
+      }
+
+      expect cited == needed.keys().sorted()
+    }
+  }
+}
+
+test "a reason cites just the steps at which its deals first go otherwise" (seed: u64) {
+  set_time_limit(120s)
+  for human in seats { check_reasons(random_round(seed +% u64(human), human)) }
 }
 
 // The rest of this file writes a second account, from the model alone.
