@@ -6,10 +6,6 @@
   would leave a person almost nothing to reason from.
 - **Is "as soon as they are certain" in turn or out of turn?** Here it's on the computer player's
   first turn at which it's certain. If it could call out at once, no swap could spoil its deduction.
-- **Should the account give every step of a deduction?** Here "Not blue, or …" cites only the last
-  step that was needed, and takes the earlier ones as known. About four in ten such lines also rest
-  on an earlier step. With seed 2, pass three times and type `why`: at step 9 Dev rules out blue by
-  step 4, but needs step 1 too. The other reading would list each step, and make the account longer.
 - **Should the seed be kept back until the game ends?** Here it's on the first line, so a game that's
   cut short can be replayed. But a player can run a second copy with it, and read all five deals.
 
@@ -22,6 +18,9 @@
 5. Nobody peeks: a player knows only the hats that have been ahead of them, and what happened in
    public. The screen shows me no more than that until the round is over.
 6. The account of a round tells the truth about who knew what.
+7. Every reason in the account is true as it's written: in each deal that it has to rule out, one of
+   the steps that it cites would have gone otherwise.
+8. A reason cites no step that isn't the first to go otherwise in one of those deals.
 
 ## Other rules that a player would notice
 - Rivals read nothing into your choice of move, since you may bluff. They learn only the color of
@@ -33,6 +32,11 @@
 - A hat that's been held up stays on its head, and can't be swapped. A player who never names their
   hat scores 0.
 - The board remembers for you. A hat that you saw before it moved onto or behind you is marked `seen`.
+- A reason such as "Not blue, or …" has to rule out each deal from the supply that, after the swaps
+  so far, fits the mover's "had seen" line and puts blue on the mover. Each of those fails at the
+  first step at which a rival would have been certain and wasn't, or couldn't have been and was.
+- The reason cites each such step once, earliest first, on a line of its own. So it never cites a
+  move of yours, and may cite one rival twice.
 - After each round, the back player walks to the front. You stand in seats 3, 2, 1, 5 and 4.
 - The supplies, as red, blue and green, are 3-3-0, 4-3-0, 4-2-1, 3-2-1 and 2-2-2, in that order.
 - The highest total wins, and a tie stands. The score table puts the highest total first, and lists

@@ -46,9 +46,7 @@ fn reasoning(insight: Insight, round: Round, lineup: Lineup) -> List<Text> {
   })
 
   var lines: List<Text> = ["{lineup.player(mover).title} had seen: {hats.join(" ")}"]
-  for exclusion in insight.exclusions {
-    if explain(exclusion, round, lineup) is some(reason) { lines.push(reason) }
-  }
+  for exclusion in insight.exclusions { lines += explain(exclusion, round, lineup) }
 
   colors = listed(insight.possible.map(color => "{color.name}"), "or")
   is_certain = insight.possible.size == 1
@@ -65,18 +63,25 @@ fn reasoning(insight: Insight, round: Round, lineup: Lineup) -> List<Text> {
   lines
 }
 
-// Returns none for a remembered hat, which needs no reasoning color by color.
-fn explain(exclusion: Exclusion, round: Round, lineup: Lineup) -> Text? {
+// Returns no lines for a remembered hat, which needs no reasoning color by color.
+fn explain(exclusion: Exclusion, round: Round, lineup: Lineup) -> List<Text> {
   color = exclusion.color.name
   match exclusion.clue {
-    :remembered => none
-    :counted => "Not {color}: every {color} hat was accounted for."
-    :step(at) => {
-      step = round.steps[at]
-      would = if step.event is :named(_, _) { "couldn't" } else { "would" }
-      "Not {color}, or {lineup.player(step.turn.seat).title} {would} have been certain at step {at + 1}."
-    }
+    :remembered => []
+    :counted => ["Not {color}: every {color} hat was accounted for."]
+    :steps(cited) => List.filled_by(cited.size, line => {
+      opening = if line == 0 { "Not {color}," } else { " " }
+      ending = if line == cited.size - 1 { "." } else { "," }
+      "{opening} or {otherwise(cited[line], round, lineup)}{ending}"
+    })
   }
+}
+
+// How the step at `index` would have gone with a deal that fails there.
+fn otherwise(index: Size, round: Round, lineup: Lineup) -> Text {
+  step = round.steps[index]
+  would = if step.event is :named(_, _) { "couldn't" } else { "would" }
+  "{lineup.player(step.turn.seat).title} {would} have been certain at step {index + 1}"
 }
 
 // What the move changed for everyone.

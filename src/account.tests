@@ -52,7 +52,8 @@ test "the account of a silence, a missed chance, a spoiled deduction and a guess
 
        5. Dev names blue. Right! +5
           Dev had seen: ? blue ? red [?]
-          Not red, or Cleo couldn't have been certain at step 4.
+          Not red, or Ada would have been certain at step 1,
+            or Cleo couldn't have been certain at step 4.
           So it had to be blue.
 
        6. Ada isn't certain, and swaps hats 1 and 3 (Ada and you).
@@ -169,19 +170,28 @@ fn Model.is_certain(self, seat: Int) -> Bool { @colors(seat).size == 1 }
 
 fn Model.row_text(self) -> Text { @row().map(color => color.name).join(" ") }
 
-// Why the mover at step `index` couldn't be wearing a color, when they hadn't seen their hat.
-fn reason_against(color: Color, round: Round, index: Int, standing: Lineup) -> Text {
+// Why the mover at step `index` couldn't be wearing a color, when they hadn't seen their hat. A
+// step is cited if hearing it leaves fewer worlds that would give them that color.
+fn reason_against(color: Color, round: Round, index: Int, standing: Lineup) -> List<Text> {
   mover = round.steps[index].turn.seat
-  for heard in 0..=index {
-    if replay(round, index, heard).colors(mover).has(color) { continue }
-    if heard == 0 {
-      return "Not {color.name}: every {color.name} hat was accounted for."
-    }
+  var worlds_left = replay(round, index, 0).count_wearing(mover, color)
+  if worlds_left == 0 {
+    return ["Not {color.name}: every {color.name} hat was accounted for."]
+  }
+
+  var clauses = List<Text>()
+  for heard in 1..=index {
+    worlds = replay(round, index, heard).count_wearing(mover, color)
+    if worlds == worlds_left { continue }
+    worlds_left = worlds
 
     clue = round.steps[heard - 1]
     would = if clue.event is :named(_, _) { "couldn't" } else { "would" }
     speaker = name_at(clue.turn.seat, standing)
-    return "Not {color.name}, or {speaker} {would} have been certain at step {heard}."
+    clauses.push("or {speaker} {would} have been certain at step {heard}")
+    if worlds == 0 {
+      return "Not {color.name}, {clauses.join(",\n  ")}.".lines().map(line => "{line}")
+    }
   }
 
   panic("nothing rules it out")
@@ -203,7 +213,7 @@ fn modeled_reasoning(round: Round, index: Int, standing: Lineup) -> List<Text> {
     lines.push("That hat had been in sight before a swap, so it was {colors}.")
   } else {
     for color in round.supply.colors() {
-      if not possible.has(color) { lines.push(reason_against(color, round, index, standing)) }
+      if not possible.has(color) { lines += reason_against(color, round, index, standing) }
     }
 
     guess = if is_named { ", so that was a guess" } else { "" }

@@ -1,13 +1,14 @@
 // Looks back over a finished round, to work out who knew what at each step, and why.
-import ./hats { Color, Row, Seat, Supply, Swap, seats }
-import ./knowledge { Knowledge, View }
+import ./hats { Color, Row, Seat, Swap, seats }
+import ./knowledge { Knowledge, View, fits }
 import ./round { Round, Step }
 
 // How a player ruled out a color for their own hat.
 pub type Clue =
-  | remembered      // They had seen their hat on another head.
-  | counted         // Every hat of that color was among those seen or held up.
-  | step(at: Size)  // The last row that gave them that color was ruled out by this step.
+  | remembered  // They had seen their hat on another head.
+  | counted     // Every hat of that color was among those seen or held up.
+  // Each deal that gave them that color failed at one of these, earliest first.
+  | steps(List<Size>)
 
 pub data Exclusion { color: Color, clue: Clue }
 
@@ -39,13 +40,13 @@ pub fn insights(round: Round) -> List<Insight> {
     mover = step.turn.seat
     before = step.known_before
     after = round.steps.get(index + 1)?.known_before else round.knowledge
-    row_after = if step.event is :swapped(swap) { swap.applied_to(row) } else { row }
+    row_after = moved_by(step, row)
 
     var view = before.view(mover, row)
     for seat in named { view[seat] = row[seat] }
     possible = round.supply.colors().filter(color => before.could_wear(mover, view, color))
     exclusions = round.supply.colors().filter(color => not possible.has(color)).map(color => {
-      Exclusion { color, clue: find_clue(round.supply, round.steps[..index], mover, view, color) }
+      Exclusion { color, clue: find_clue(round, index, view, color) }
     })
 
     if step.event is :named(_, _) { named.add(mover) }
@@ -69,21 +70,36 @@ pub fn insights(round: Round) -> List<Insight> {
   found
 }
 
-// Finds what rules out `color` for the player at `seat`, who has `view` after the `earlier` steps.
-fn find_clue(supply: Supply, earlier: [Step], seat: Seat, view: View, color: Color) -> Clue {
-  if view[seat] is not none { return :remembered }
-  if view.count(hat => hat == color) == supply.count(color) { return :counted }
+// Finds what rules out `color` for the mover at step `index`, who has `view`.
+fn find_clue(round: Round, index: Size, view: View, color: Color) -> Clue {
+  mover = round.steps[index].turn.seat
+  if view[mover] is not none { return :remembered }
+  if view.count(hat => hat == color) == round.supply.count(color) { return :counted }
 
-  // Go back through the round, undoing its swaps, to the last time that the color was possible.
-  var seat_then = seat, view_then = view
-  for index, step in reverse earlier {
-    if step.event is :swapped(swap) {
-      seat_then = swap.partner(seat_then)
-      view_then.swap(swap.rear, swap.front)
-    }
-
-    if step.known_before.could_wear(seat_then, view_then, color) { return :step(index) }
+  var failures = Set<Size>()
+  for dealt in round.supply.rows() {
+    var row = dealt
+    for step in round.steps[..index] { row = moved_by(step, row) }
+    if fits(view, row) and row[mover] == color { failures.add(failing_step(round, dealt)) }
   }
 
-  panic("a color that isn't used up is possible when the round begins")
+  :steps(failures.keys().sorted())
+}
+
+// Returns the first step at which, with this deal, a rival would have been certain and wasn't, or
+// couldn't have been certain and was.
+fn failing_step(round: Round, dealt: Row) -> Size {
+  var row = dealt
+  for index, step in round.steps {
+    mover = step.turn.seat
+    is_certain = step.known_before.certainty(mover, row) is not none
+    if mover != round.human and is_certain != (step.event is :named(_, _)) { return index }
+    row = moved_by(step, row)
+  }
+
+  panic("a deal that has every hat that was held up can only be ruled out by a rival's turn")
+}
+
+fn moved_by(step: Step, row: Row) -> Row {
+  if step.event is :swapped(swap) { swap.applied_to(row) } else { row }
 }

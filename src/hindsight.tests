@@ -36,10 +36,11 @@ test "each clue is what settles its color in the model" (seed: u64, human: Seat)
       match exclusion.clue {
         :remembered => { expect replay(round, index, 0).colors(mover).size == 1 }
         :counted => { expect not replay(round, index, 0).colors(mover).has(color) }
-        :step(at) => {
-          expect round.steps[at].turn.seat != human
-          expect replay(round, index, at).colors(mover).has(color)
-          expect not replay(round, index, at + 1).colors(mover).has(color)
+        :steps(cited) => {
+          expect cited.all(at => round.steps[at].turn.seat != human)
+          last = cited.last() else panic("no step is cited")
+          expect replay(round, index, last).colors(mover).has(color)
+          expect not replay(round, index, last + 1).colors(mover).has(color)
         }
       }
     }

@@ -66,6 +66,11 @@ fn Model.colors_in(self, world: World, seat: Int) -> Set<Color> {
   Set.of(alike.map(other => other.row[seat]))
 }
 
+// Counts the worlds that look real to the seat's player, and give them this color.
+pub fn Model.count_wearing(self, seat: Int, color: Color) -> Int {
+  @worlds.count(world => world.diaries[seat] == @real.diaries[seat] and world.row[seat] == color)
+}
+
 pub fn Model.row(self) -> Row { @real.row }
 pub fn Model.rows(self) -> Set<Row> { Set.of(@worlds.map(world => world.row)) }
 
