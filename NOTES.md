@@ -1,13 +1,7 @@
 # Notes
 
 ## Open questions about the spec
-- **What is "unseen" in a swap?** Here the order is spoken aloud, so everyone knows which two seats
-  trade, but nobody sees a hat while it moves. The other reading, in which the seats are secret too,
-  would leave a person almost nothing to reason from.
-- **Is "as soon as they are certain" in turn or out of turn?** Here it's on the computer player's
-  first turn at which it's certain. If it could call out at once, no swap could spoil its deduction.
-- **Should the seed be kept back until the game ends?** Here it's on the first line, so a game that's
-  cut short can be replayed. But a player can run a second copy with it, and read all five deals.
+None.
 
 ## Rules that must always hold
 1. A computer player names its hat only when every arrangement consistent with its knowledge agrees,
@@ -23,6 +17,8 @@
 8. A reason cites no step that isn't the first to go otherwise in one of those deals.
 
 ## Other rules that a player would notice
+- Everyone hears which two seats trade, and nobody sees the hats move.
+- A rival names its hat only on its own turn, even if it becomes certain with no turn left.
 - Rivals read nothing into your choice of move, since you may bluff. They learn only the color of
   your hat when you name it.
 - A rival who passes or swaps is known not to be certain. Which swap it picks depends only on public
@@ -45,4 +41,5 @@
   and you're asked again. Case doesn't matter, `name red` is the same as `red`, and `?` as `help`.
 - Between rounds only a blank line goes on. The end of the input is the same as `quit`, which exits
   with 0. Nothing is saved.
-- A seed deals the same hats however you play. The first line printed gives the seed.
+- A seed deals the same hats however you play. The first line printed gives the seed. This is a game
+  for one, so replay matters more than cheating.
