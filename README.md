@@ -32,6 +32,15 @@ With seed 7, type `red` and then `why`. The account includes:
           For an onlooker, that left 6 of 12 arrangements.
           Now certain: you.
 
+A reason gives every step that it rests on, so you can check it on paper. With seed 2, pass three
+times and type `why`:
+
+       9. Dev names red. Right! +3
+          Dev had seen: ? red ? blue [?]
+          Not blue, or Ada would have been certain at step 1,
+            or Cleo would have been certain at step 4.
+          So it had to be red.
+
 ## What's proved
 These hold for every supply, deal and sequence of moves. src/history.stet defines their terms from
 what has happened in the round, apart from the code that plays it.
@@ -61,6 +70,13 @@ what has happened in the round, apart from the code that plays it.
   happened in public. So neither its order nor a repeat in it can point to the real one.
 - Nothing asks a round for its deal or its final row until it's over.
 
+**Reasons in the account**
+- Take each deal that fits what the mover had seen, and would give them the color that a reason
+  rules out. Each fails at an earlier step: the first at which a rival would have been certain and
+  wasn't, or couldn't have been and was. The steps that are found for the reason are all of those
+  and no others, each once, earliest first.
+- A color is found to be "accounted for" only when there's no such deal.
+
 ## What's only tested
 - That haste has nothing to do with the deal, by counting over many seeds. The proof about rivals
   takes haste as given. A test also plays every deal of a round side by side, and finds that the
@@ -69,7 +85,10 @@ what has happened in the round, apart from the code that plays it.
   reads whole games, and checks each board, step, final row, score table and verdict.
 - That the move that's played or refused is the one you typed. The referee reads your lines too.
 - That the account tells the truth. Each of its sentences about who knew what is compared with a
-  slow model of knowledge, on rounds of random moves.
+  slow model of knowledge, on rounds of random moves. That covers what the proof about reasons
+  leaves out: the "had seen" line, which colors get a reason, and putting the steps into words.
+  Another test reads the printed reasons, and plays the round again with each deal that they rule
+  out.
 - That a rival picks its best swap, against the same model.
 - Points, the seats and supplies of each round, seeds, commands and the wording on the screen.
 

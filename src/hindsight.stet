@@ -1,14 +1,8 @@
 // Looks back over a finished round, to work out who knew what at each step, and why.
-import ./hats { Color, Row, Seat, Swap, seats }
-import ./knowledge { Knowledge, View, fits }
-import ./round { Round, Step }
-
-// How a player ruled out a color for their own hat.
-pub type Clue =
-  | remembered  // They had seen their hat on another head.
-  | counted     // Every hat of that color was among those seen or held up.
-  // Each deal that gave them that color failed at one of these, earliest first.
-  | steps(List<Size>)
+import ./clues { Clue, find_clue, is_right_clue }
+import ./hats { Color, Row, Seat, seats }
+import ./knowledge { Knowledge, View }
+import ./round { Round, Step, moved_by }
 
 pub data Exclusion { color: Color, clue: Clue }
 
@@ -34,20 +28,38 @@ pub fn certain_at_start(round: Round) -> List<Seat> {
 
 pub fn insights(round: Round) -> List<Insight> {
   proved require round.turn is none
+  claim result.size == round.steps.size
+
+  // Every reason is true as it stands, and cites no step that it doesn't need.
+  claim every index, insight in result {
+    every exclusion in insight.exclusions {
+      is_right_clue(round, index, insight.view, exclusion.color, exclusion.clue)
+    }
+  }
 
   var found = List<Insight>(), row = round.dealt_row(), named = Set<Seat>()
   for index, step in round.steps {
+    invariant found.size == index
+    invariant every at, insight in found {
+      every exclusion in insight.exclusions {
+        is_right_clue(round, at, insight.view, exclusion.color, exclusion.clue)
+      }
+    }
+
     mover = step.turn.seat
     before = step.known_before
     after = round.steps.get(index + 1)?.known_before else round.knowledge
-    row_after = moved_by(step, row)
+    row_after = step.applied_to(row)
 
-    var view = before.view(mover, row)
-    for seat in named { view[seat] = row[seat] }
+    view = movers_view(round, index)
     possible = round.supply.colors().filter(color => before.could_wear(mover, view, color))
     exclusions = round.supply.colors().filter(color => not possible.has(color)).map(color => {
       Exclusion { color, clue: find_clue(round, index, view, color) }
     })
+
+    prove every exclusion in exclusions {
+      is_right_clue(round, index, view, exclusion.color, exclusion.clue)
+    }
 
     if step.event is :named(_, _) { named.add(mover) }
     playing = seats.filter(seat => not named.has(seat))
@@ -70,36 +82,19 @@ pub fn insights(round: Round) -> List<Insight> {
   found
 }
 
-// Finds what rules out `color` for the mover at step `index`, who has `view`.
-fn find_clue(round: Round, index: Size, view: View, color: Color) -> Clue {
-  mover = round.steps[index].turn.seat
-  if view[mover] is not none { return :remembered }
-  if view.count(hat => hat == color) == round.supply.count(color) { return :counted }
-
-  var failures = Set<Size>()
-  for dealt in round.supply.rows() {
-    var row = dealt
-    for step in round.steps[..index] { row = moved_by(step, row) }
-    if fits(view, row) and row[mover] == color { failures.add(failing_step(round, dealt)) }
+// Returns the hats that the mover at step `index` had seen, or that had been held up.
+fn movers_view(round: Round, index: Size) -> View {
+  proved require round.turn is none, index < round.steps.size
+  claim every step in round.steps[..index] {
+    if step.event is :named(_, worn) { result[step.turn.seat] == worn }
   }
 
-  :steps(failures.keys().sorted())
-}
-
-// Returns the first step at which, with this deal, a rival would have been certain and wasn't, or
-// couldn't have been certain and was.
-fn failing_step(round: Round, dealt: Row) -> Size {
-  var row = dealt
-  for index, step in round.steps {
-    mover = step.turn.seat
-    is_certain = step.known_before.certainty(mover, row) is not none
-    if mover != round.human and is_certain != (step.event is :named(_, _)) { return index }
-    row = moved_by(step, row)
+  step = round.steps[index]
+  earlier = round.steps[..index]
+  var view = step.known_before.view(step.turn.seat, moved_by(earlier, round.dealt_row()))
+  for before in earlier {
+    if before.event is :named(_, worn) { view[before.turn.seat] = worn }
   }
 
-  panic("a deal that has every hat that was held up can only be ruled out by a rival's turn")
-}
-
-fn moved_by(step: Step, row: Row) -> Row {
-  if step.event is :swapped(swap) { swap.applied_to(row) } else { row }
+  view
 }

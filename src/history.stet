@@ -82,6 +82,34 @@ pub spec fn was_certain(
   is_certain(supply, human, steps, player, row_after(steps, dealt))
 }
 
+// True if, with this deal, the step at `index` is a rival's who would have been certain and wasn't,
+// or couldn't have been certain and was.
+pub spec fn goes_otherwise(
+  supply: Supply,
+  human: Seat,
+  dealt: Row,
+  steps: [Step],
+  index: Int,
+) -> Bool {
+  step = steps.get(index) else return false
+  mover = step.turn.seat
+  mover != human
+    and (step.event is :named(_, _)) != was_certain(supply, human, dealt, steps[..index], mover)
+}
+
+// True if the step at `index` is the first that would have gone otherwise with this deal.
+pub spec fn fails_at(supply: Supply, human: Seat, dealt: Row, steps: [Step], index: Int) -> Bool {
+  goes_otherwise(supply, human, dealt, steps, index)
+    and every earlier in 0..index { not goes_otherwise(supply, human, dealt, steps, earlier) }
+}
+
+// True if the row has each hat that was held up in these steps.
+pub spec fn has_shown_hats(steps: [Step], row: Row) -> Bool {
+  every step in steps {
+    if step.event is :named(_, worn) { row[step.turn.seat] == worn }
+  }
+}
+
 // True if the rows match at every hat that the watcher has seen.
 pub spec fn looks_the_same(steps: [Step], watcher: Seat, a: Row, b: Row) -> Bool {
   every seat: Seat {

@@ -31,6 +31,27 @@ pub fn Step.points(self) -> Int {
   }
 }
 
+// Returns where the step leaves the hats, if they were in `row`.
+pub fn Step.applied_to(self, row: Row) -> Row {
+  claim result == across(self, row)
+
+  if @event is :swapped(swap) { swap.applied_to(row) } else { row }
+}
+
+// Returns where the steps leave the hats of any deal.
+pub fn moved_by(steps: [Step], dealt: Row) -> Row {
+  claim result == row_after(steps, dealt)
+
+  var row = dealt
+  for index, step in steps {
+    invariant row == row_after(steps[..index], dealt)
+
+    row = step.applied_to(row)
+  }
+
+  row
+}
+
 // Why a move isn't allowed.
 pub type Refusal = swap_used | hat_named(Seat) | not_in_supply(Color)
 
@@ -90,6 +111,10 @@ pub type Round {
   // A hat that's been held up stays on its head.
   claim every step in @steps {
     if step.event is :named(_, worn) { @row[step.turn.seat] == worn }
+  }
+  // Every swap was allowed when it was made.
+  claim every index, step in @steps {
+    if step.event is :swapped(swap) { may_swap(@steps[..index], step.turn.seat, swap) }
   }
   // Nobody swaps twice.
   claim every seat: Seat { swaps_by(@steps, seat) <= 1 }
