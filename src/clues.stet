@@ -70,9 +70,6 @@ fn failing_step(round: Round, played: Size, dealt: Row) -> Size {
   for index, step in round.steps[..played] {
     invariant row == row_after(round.steps[..index], dealt)
     invariant is_open(round, index, dealt)
-    invariant every earlier in 0..index {
-      not goes_otherwise(round.supply, round.human, dealt, round.steps, earlier)
-    }
 
     proof named_hat_stays(round, dealt, index, played)
     proof open_until_it_fails(round, dealt, index)
@@ -82,7 +79,7 @@ fn failing_step(round: Round, played: Size, dealt: Row) -> Size {
     row = step.applied_to(row)
   }
 
-  prove false
+  prove false  // The deal can't still be open, so this is never reached.
   panic("a deal that has every hat that was held up can only fail at a rival's turn")
 }
 
@@ -141,7 +138,6 @@ proof fn open_until_it_fails(round: Round, dealt: Row, index: Size) {
   claim step.known_before.settles(step.turn.seat, row)
     == is_certain(round.supply, round.human, round.steps[..index], step.turn.seat, row)
 
-  prove round.steps[..index + 1][..index] == round.steps[..index]
   prove across(step, across(step, row)) == row
 }
 

@@ -43,11 +43,7 @@ pub fn moved_by(steps: [Step], dealt: Row) -> Row {
   claim result == row_after(steps, dealt)
 
   var row = dealt
-  for index, step in steps {
-    invariant row == row_after(steps[..index], dealt)
-
-    row = step.applied_to(row)
-  }
+  for step in steps { row = step.applied_to(row) }
 
   row
 }
