@@ -15,6 +15,10 @@ None.
 7. Every reason in the account is true as it's written: in each deal that it has to rule out, one of
    the steps that it cites would have gone otherwise.
 8. A reason cites no step that isn't the first to go otherwise in one of those deals.
+9. A hint never peeks: two deals that look the same to me so far get the same hint.
+10. A hint is true and complete: it names one color exactly when what I know settles it, and never
+    leaves out my real one.
+11. Hints change my points, and never a deal or anyone's move.
 
 ## Other rules that a player would notice
 - Everyone hears which two seats trade, and nobody sees the hats move.
@@ -26,13 +30,26 @@ None.
 - A rival picks the swap that most helps it and hinders the others, if any does. In the first lap it
   often holds back: Basil is the quickest to swap, and Ada the slowest.
 - A hat that's been held up stays on its head, and can't be swapped. A player who never names their
-  hat scores 0.
+  hat scores 0, less the cost of any hint.
 - The board remembers for you. A hat that you saw before it moved onto or behind you is marked `seen`.
 - A reason such as "Not blue, or …" has to rule out each deal from the supply that, after the swaps
   so far, fits the mover's "had seen" line and puts blue on the mover. Each of those fails at the
   first step at which a rival would have been certain and wasn't, or couldn't have been and was.
 - The reason cites each such step once, earliest first, on a line of its own. So it never cites a
   move of yours, and may cite one rival twice.
+- `hint`, on your turn, gives the account's "seen" row and reasons for that turn. Then it gives your
+  color, or else the chance of each one that's possible, in the order red, blue, green.
+- A chance is taken over the deals that fit all that you know, and each counts once for every way of
+  drawing it from the box. It's rounded to a whole percent, halves up, whatever the total then is.
+- A hint's table has a row for `pass`, and then one for each swap that you may order, by seats. It
+  has a column for each player, you included, who hasn't named their hat and has a turn to come after
+  this one. It's left out if you can't swap, or if there's no such player.
+- A cell is the chance that the player is certain straight after that move, before anyone else
+  moves. That includes what they'd learn from a hat that the swap brings into their sight.
+- The first hint in a round costs 1 point, whether or not you name your hat, and later ones are free.
+  It counts in the score table and the verdict, but not in a step's own "+5" or "-5".
+- A hint isn't a step, doesn't use your turn or your swap, and isn't heard by rivals. Between rounds
+  it isn't understood. The account has one line at each step before which you took any.
 - After each round, the back player walks to the front. You stand in seats 3, 2, 1, 5 and 4.
 - The supplies, as red, blue and green, are 3-3-0, 4-3-0, 4-2-1, 3-2-1 and 2-2-2, in that order.
 - The highest total wins, and a tie stands. The score table puts the highest total first, and lists
