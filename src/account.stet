@@ -1,7 +1,8 @@
 // The step-by-step account of who knew what, which can be read when a round is over.
+import ./clues { Exclusion }
 import ./game { Lineup }
 import ./hats { Seat }
-import ./hindsight { Exclusion, Insight }
+import ./hindsight { Insight }
 import ./round { Round }
 import ./screen { listed, mention, row_text }
 

@@ -1,5 +1,5 @@
 // Why a player could rule out a color for their own hat.
-import ./hats { Color, Row, count_worn }
+import ./hats { Color, Row, Seat, count_worn }
 import ./history {
   across, fails_at, goes_otherwise, has_shown_hats, is_certain, is_possible, row_after,
 }
@@ -11,17 +11,42 @@ pub type Clue =
   | counted            // Every hat of that color was among those seen or held up.
   | steps(List<Size>)  // Each deal that gave them that color failed at one of these.
 
+pub data Exclusion { color: Color, clue: Clue }
+
+// Finds the supply's colors that the mover at step `index`, who has `view`, can rule out. That step
+// may be the one that's about to be played.
+pub fn find_exclusions(round: Round, index: Size, view: View) -> List<Exclusion> {
+  proved require index <= round.steps.size and round.turn_at(index) is not none
+  proved require every row: Row {
+    if fits(view, row) { has_shown_hats(round.steps[..index], row) }
+  }
+
+  claim every exclusion in result {
+    is_right_clue(round, index, view, exclusion.color, exclusion.clue)
+  }
+
+  mover = mover_at(round, index)
+  round.supply.colors()
+    .filter(color => not round.knowledge_at(index).could_wear(mover, view, color))
+    .map(color => Exclusion { color, clue: find_clue(round, index, view, color) })
+}
+
+fn mover_at(round: Round, index: Size) -> Seat {
+  round.turn_at(index)?.seat else panic("the round is over")
+}
+
 // Finds what rules out `color` for the mover at step `index`, who has `view`.
-pub fn find_clue(round: Round, index: Size, view: View, color: Color) -> Clue {
-  proved require round.steps.get(index) is some(step)
-    and not step.known_before.could_wear(step.turn.seat, view, color)
+fn find_clue(round: Round, index: Size, view: View, color: Color) -> Clue {
+  proved require index <= round.steps.size
+    and round.turn_at(index) is some(turn)
+    and not round.knowledge_at(index).could_wear(turn.seat, view, color)
   proved require every row: Row {
     if fits(view, row) { has_shown_hats(round.steps[..index], row) }
   }
 
   claim is_right_clue(round, index, view, color, result)
 
-  mover = round.steps[index].turn.seat
+  mover = mover_at(round, index)
   if view[mover] is not none { return :remembered }
   if view.count(hat => hat == color) == round.supply.count(color) {
     prove every row: Row {
@@ -84,9 +109,9 @@ fn failing_step(round: Round, played: Size, dealt: Row) -> Size {
 }
 
 // True if the clue holds by itself, and cites just the steps that it needs, each once and in order.
-pub spec fn is_right_clue(round: Round, index: Int, view: View, color: Color, clue: Clue) -> Bool {
+pub spec fn is_right_clue(round: Round, index: Size, view: View, color: Color, clue: Clue) -> Bool {
   match clue {
-    :remembered => round.steps.get(index) is some(step) and view[step.turn.seat] is not none
+    :remembered => round.turn_at(index) is some(turn) and view[turn.seat] is not none
     :counted => every dealt: Row { not is_suspect(round, index, view, color, dealt) }
     :steps(cited) => is_enough(round, index, view, color, cited)
       and cited.all(at => is_needed(round, index, view, color, at))
@@ -95,14 +120,14 @@ pub spec fn is_right_clue(round: Round, index: Int, view: View, color: Color, cl
 }
 
 // True if the deal is one that a reason against `color` has to rule out at step `index`.
-spec fn is_suspect(round: Round, index: Int, view: View, color: Color, dealt: Row) -> Bool {
-  step = round.steps.get(index) else return false
-  row = row_after(round.steps[..index], dealt)
-  round.supply.allows(dealt) and fits(view, row) and row[step.turn.seat] == color
+spec fn is_suspect(round: Round, index: Size, view: View, color: Color, dealt: Row) -> Bool {
+  turn = round.turn_at(index) else return false
+  row = row_after(round.steps.first_items(index), dealt)
+  round.supply.allows(dealt) and fits(view, row) and row[turn.seat] == color
 }
 
 // True if each of those deals fails at a step that's cited.
-spec fn is_enough(round: Round, index: Int, view: View, color: Color, cited: [Size]) -> Bool {
+spec fn is_enough(round: Round, index: Size, view: View, color: Color, cited: [Size]) -> Bool {
   every dealt: Row {
     if is_suspect(round, index, view, color, dealt) {
       any at in cited { fails_at(round.supply, round.human, dealt, round.steps, at) }
@@ -111,7 +136,7 @@ spec fn is_enough(round: Round, index: Int, view: View, color: Color, cited: [Si
 }
 
 // True if one of those deals fails at step `at`, and the mover had heard that step.
-spec fn is_needed(round: Round, index: Int, view: View, color: Color, at: Int) -> Bool {
+spec fn is_needed(round: Round, index: Size, view: View, color: Color, at: Int) -> Bool {
   at < index and any dealt: Row {
     is_suspect(round, index, view, color, dealt)
       and fails_at(round.supply, round.human, dealt, round.steps, at)

@@ -1,10 +1,8 @@
 // Looks back over a finished round, to work out who knew what at each step, and why.
-import ./clues { Clue, find_clue, is_right_clue }
+import ./clues { Exclusion, find_exclusions, is_right_clue }
 import ./hats { Color, Row, Seat, seats }
 import ./knowledge { Knowledge, View }
-import ./round { Round, Step, moved_by }
-
-pub data Exclusion { color: Color, clue: Clue }
+import ./round { Round, Step, moved_by, with_shown_hats }
 
 // One step, with all that was hidden when it was played.
 pub data Insight {
@@ -48,18 +46,12 @@ pub fn insights(round: Round) -> List<Insight> {
 
     mover = step.turn.seat
     before = step.known_before
-    after = round.steps.get(index + 1)?.known_before else round.knowledge
+    after = round.knowledge_at(index + 1)
     row_after = step.applied_to(row)
 
     view = movers_view(round, index)
     possible = round.supply.colors().filter(color => before.could_wear(mover, view, color))
-    exclusions = round.supply.colors().filter(color => not possible.has(color)).map(color => {
-      Exclusion { color, clue: find_clue(round, index, view, color) }
-    })
-
-    prove every exclusion in exclusions {
-      is_right_clue(round, index, view, exclusion.color, exclusion.clue)
-    }
+    exclusions = find_exclusions(round, index, view)
 
     if step.event is :named(_, _) { named.add(mover) }
     playing = seats.filter(seat => not named.has(seat))
@@ -91,10 +83,6 @@ fn movers_view(round: Round, index: Size) -> View {
 
   step = round.steps[index]
   earlier = round.steps[..index]
-  var view = step.known_before.view(step.turn.seat, moved_by(earlier, round.dealt_row()))
-  for before in earlier {
-    if before.event is :named(_, worn) { view[before.turn.seat] = worn }
-  }
-
-  view
+  view = step.known_before.view(step.turn.seat, moved_by(earlier, round.dealt_row()))
+  with_shown_hats(view, earlier)
 }

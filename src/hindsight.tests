@@ -1,4 +1,4 @@
-import ./replays { random_round, replay }
+import ./replays { random_round, replay, rewind }
 
 test "who knew what agrees with the model" (seed: u64, human: Seat) {
   set_time_limit(120s)
@@ -44,5 +44,13 @@ test "each clue is what settles its color in the model" (seed: u64, human: Seat)
         }
       }
     }
+  }
+}
+
+test "a turn has the same reasons before it's played as afterward" (seed: u64, human: Seat) {
+  set_time_limit(120s)
+  round = random_round(seed, human)
+  for index, insight in insights(round) {
+    expect find_exclusions(rewind(round, index), index, insight.view) == insight.exclusions
   }
 }

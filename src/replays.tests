@@ -1,6 +1,6 @@
 // Rounds of random moves, and the model's picture of them, for the tests of the account.
 import random
-import ./hats { Seat, Supply, Swap }
+import ./hats { Row, Seat, Supply, Swap }
 import ./model { Model }
 import ./round { Round }
 
@@ -25,6 +25,30 @@ pub fn random_round(seed: u64, human: Seat) -> Round {
   }
 
   round
+}
+
+// Plays the round's first `played` moves again, with this deal. A rival who is certain names its
+// hat instead, and then the rest may not be playable, so this is none if any step goes otherwise.
+pub fn rerun(round: Round, dealt: Row, played: Int) -> Round? {
+  var other = Round(round.supply, dealt, round.human)
+  for index, step in round.steps[..played] {
+    match (step.turn.seat == round.human, step.event) {
+      (true, :named(said, _)) => other.play_human(:name(said))
+      (true, :swapped(swap)) => other.play_human(:swap(swap))
+      (true, :passed) => other.play_human(:pass)
+      (false, :swapped(swap)) => other.play_computer(swap)
+      (false, _) => other.play_computer(none)
+    }
+
+    if other.steps[index].event != step.event { return none }
+  }
+
+  other
+}
+
+// The finished round as it stood after `played` steps.
+pub fn rewind(round: Round, played: Int) -> Round {
+  rerun(round, round.dealt_row(), played) else panic("the same deal went another way")
 }
 
 // The model after `played` steps. It's deaf to what computers let on after the first `heard`.

@@ -130,6 +130,14 @@ pub fn Round.human_view(self) -> View {
   @knowledge.view(@human, @row)
 }
 
+// The turn on which step `index` was played. Past the last step, it's the one that's open now.
+pub fn Round.turn_at(self, index: Size) -> Turn? { @steps.get(index)?.turn else @turn }
+
+// What everyone knew as that turn began.
+pub fn Round.knowledge_at(self, index: Size) -> read Knowledge {
+  @steps.get(index)?.known_before else @knowledge
+}
+
 // No caller can ask for the deal, or for the final row, until the round is over.
 pub fn Round.dealt_row(self) -> Row {
   require @turn is none
@@ -157,6 +165,15 @@ pub fn shown_in(steps: [Step], seat: Seat) -> Color? {
   }
 
   none
+}
+
+// Adds the hats that were held up in these steps to a player's view.
+pub fn with_shown_hats(take view: View, steps: [Step]) -> View {
+  for step in steps {
+    if step.event is :named(_, worn) { view[step.turn.seat] = worn }
+  }
+
+  view
 }
 
 pub fn Round.has_swapped(self, seat: Seat) -> Bool { swapped_in(@steps, seat) }
