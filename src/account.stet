@@ -3,6 +3,7 @@ import ./clues { Exclusion }
 import ./game { Lineup }
 import ./hats { Seat }
 import ./hindsight { Insight }
+import ./knowledge { View }
 import ./round { Round }
 import ./screen { listed, mention, row_text }
 
@@ -41,12 +42,9 @@ fn names(players: [Seat], lineup: Lineup) -> Text {
 // What the mover knew as their turn began.
 fn reasoning(insight: Insight, round: Round, lineup: Lineup) -> List<Text> {
   mover = insight.step.turn.seat
-  hats = List.filled_by(insight.view.size, seat => {
-    hat = insight.view[seat]?.name else "?"
-    if seat == mover { "[{hat}]" } else { "{hat}" }
-  })
-
-  var lines: List<Text> = ["{lineup.player(mover).title} had seen: {hats.join(" ")}"]
+  var lines: List<Text> = [
+    "{lineup.player(mover).title} had seen: {view_text(insight.view, mover)}",
+  ]
   for exclusion in insight.exclusions { lines += explain(exclusion, round, lineup) }
 
   colors = listed(insight.possible.map(color => "{color.name}"), "or")
@@ -64,8 +62,17 @@ fn reasoning(insight: Insight, round: Round, lineup: Lineup) -> List<Text> {
   lines
 }
 
+pub fn view_text(view: View, mover: Seat) -> Text {
+  hats = List.filled_by(view.size, seat => {
+    hat = view[seat]?.name else "?"
+    if seat == mover { "[{hat}]" } else { "{hat}" }
+  })
+
+  hats.join(" ")
+}
+
 // Returns no lines for a remembered hat, which needs no reasoning color by color.
-fn explain(exclusion: Exclusion, round: Round, lineup: Lineup) -> List<Text> {
+pub fn explain(exclusion: Exclusion, round: Round, lineup: Lineup) -> List<Text> {
   color = exclusion.color.name
   match exclusion.clue {
     :remembered => []

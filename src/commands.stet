@@ -3,13 +3,13 @@ import ./game { Lineup, Player }
 import ./hats { Color, Seat, Swap }
 import ./round { Move }
 
-pub type Command = move(Move) | help | quit
+pub type Command = move(Move) | hint | help | quit
 
 // What the human may ask for when a round is over.
 pub type BreakCommand = go_on | why | help | quit
 
 pub table Mistake | message: Str {
-  unknown         | "Type a color, pass, swap and two seats, help or quit."
+  unknown         | "Type a color, pass, swap and two seats, hint, help or quit."
   bad_seats       | "A swap takes two seats from 1 to 5, or two players: swap 2 4, or swap me dev."
   same_seat       | "A swap takes two different seats."
 }
@@ -18,6 +18,7 @@ pub fn parse(line: Str, lineup: Lineup) -> Command {
   lowered = line.lower_ascii()
   match lowered.words().list() {
     ["help"] | ["?"] => :help
+    ["hint"] => :hint
     ["quit"] => :quit
     ["pass"] => :move(:pass)
     ["swap", a, b] => :move(:swap(swap_of(parse_seat(a, lineup), parse_seat(b, lineup))))

@@ -5,6 +5,7 @@ expect parse("  Name\tBLUE ", first) == :move(:name(:blue))
 expect parse("pass", first) == :move(:pass)
 expect parse("help", first) == :help
 expect parse("?", first) == :help
+expect parse(" Hint", first) == :hint
 expect parse("quit", first) == :quit
 expect parse("swap 5 1", first) == :move(:swap(Swap { rear: 0, front: 4 }))
 expect parse("swap me Dev", first) == :move(:swap(Swap { rear: 2, front: 4 }))
@@ -16,6 +17,7 @@ expect parse_break("Why ") == :why
 expect parse_break("help") == :help and parse_break("?") == :help
 expect parse_break("QUIT") == :quit
 expect parse_break("whu") is none
+expect parse_break("hint") is none
 
 test "a swap needs two real seats" {
   line = each("swap", "swap 1", "swap 0 1", "swap 1 6", "swap -1 2", "swap 1 2 3", "swap 1 zed")
@@ -24,7 +26,8 @@ test "a swap needs two real seats" {
 }
 
 test "anything else is unknown" {
-  expect parse(each("", "name", "purple", "red blue", "pass 1"), first) fails :unknown
+  line = each("", "name", "purple", "red blue", "pass 1", "hint 2", "name hint")
+  expect parse(line, first) fails :unknown
 }
 
 test "no line makes it panic" (line: Text, lineup: Lineup) {

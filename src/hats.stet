@@ -76,6 +76,17 @@ pub fn Supply.deal(self, edit rng: random.Rng) -> Row {
   row
 }
 
+// Counts the ways to draw this row from the box, telling hats of one color apart. A swap doesn't
+// change that, so the row needn't be the one that was dealt.
+pub fn Supply.ways_to_draw(self, row: Row) -> Int {
+  var ways = 1
+  for color in Color.all {
+    for drawn in 0..count_worn(row, color) { ways *= @count(color) - drawn }
+  }
+
+  ways
+}
+
 // Two different seats, whose hats trade heads.
 pub data Swap { rear: Seat, front: Seat } where rear < front
 

@@ -4,6 +4,7 @@ import io
 import ./account
 import ./commands
 import ./game { Game }
+import ./hint
 import ./screen
 
 // Work out the color of your own hat before four computer players work out theirs.
@@ -36,6 +37,7 @@ fn take_turn(edit game: Game, edit input: io.Reader) {
     match command {
       :quit => fail Quit {}
       :help => print_paragraph("{screen.rules()}\n")
+      :hint => print_paragraph("{hint.write(game.round, game.lineup)}\n")
       :move(move) => {
         game.round.play_human(move) catch refusal {
           Console.print(screen.refusal(refusal))

@@ -168,6 +168,29 @@ test "a reason cites both silences and names, but never the human's moves" with 
   })
 }
 
+// Returns each hint that `input` asks for. One has to stand between two prompts, with a blank line
+// on either side.
+fn hints(seed: Int, input: Str) -> List<Text> {
+  outcome = run_command("--seed {seed}", input: input)
+  expect outcome.exit_code == 0 and outcome.stderr == ""
+  outcome.stdout.split_text(" or pass?\n\n--- Hint").list()[1..].map(rest => {
+    (hint, some(after)) = rest.cut_text("\n\n") else panic("the hint doesn't end")
+    expect after.starts_with("Your turn: ")
+    "--- Hint{hint}"
+  })
+}
+
+test "a hint gives the reasons for a hat that's settled" with scenarios {
+  with_game(() => {
+    expect hints(7, "hint 2\nHINT\nred\nhint\nhelp\nquit\n").join("\n\n") == """
+      --- Hint ---
+      You have seen: ? blue [?] blue red
+      Not blue, or Ada would have been certain at step 1.
+      So it has to be red.
+      """
+  })
+}
+
 test "a wrong option exits with 2" with scenarios {
   with_game(() => { expect run_command("--seed many").exit_code == 2 })
 }

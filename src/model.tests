@@ -3,7 +3,8 @@
 // two worlds apart if their diaries match.
 import ./hats { Color, Row, Supply }
 
-data World { row: Row, diaries: List<List<Color>> }
+// `draws` is how many ways there were to take its deal from the box.
+data World { row: Row, draws: Int, diaries: List<List<Color>> }
 
 fn World.look_ahead(edit self) {
   for seat in 0..5 { @diaries[seat].extend(@row[seat + 1..]) }
@@ -15,34 +16,35 @@ pub type Model {
   watchers: [Set<Int>; 5],  // Who has seen each real hat. This travels with the hat.
 }
 
-fn new_world(row: Row) -> World {
-  var world = World { row, diaries: List.filled(5, List<Color>()) }
+fn new_world(row: Row, draws: Int) -> World {
+  var world = World { row, draws, diaries: List.filled(5, List<Color>()) }
   world.look_ahead()
   world
 }
 
 // Adds each way to finish a deal from the hats that are left in the box.
-fn add_deals(edit rows: Set<Row>, drawn: [Color], box: [Color]) {
+fn add_deals(edit rows: Map<Row, Int>, drawn: [Color], box: [Color], draws: Int) {
   if drawn is [a, b, c, d, e] {
-    rows.add([a, b, c, d, e])
+    rows[[a, b, c, d, e]] = draws
     return
   }
 
   for color in Color.all {
     at = box.find(color) else continue
-    add_deals(edit rows, drawn + [color], box[..at] + box[at + 1..])
+    choices = box.count(hat => hat == color)
+    add_deals(edit rows, drawn + [color], box[..at] + box[at + 1..], draws * choices)
   }
 }
 
 pub fn Model.new(supply: Supply, dealt: Row) -> Model {
-  var box = List<Color>(), rows = Set<Row>()
+  var box = List<Color>(), rows = Map<Row, Int>()
   box.grow_by(supply.red, :red)
   box.grow_by(supply.blue, :blue)
   box.grow_by(supply.green, :green)
-  add_deals(edit rows, [], box)
+  add_deals(edit rows, [], box, 1)
   var model = Model {
-    worlds: rows.map(row => new_world(row)),
-    real: new_world(dealt),
+    worlds: rows.map((row, draws) => new_world(row, draws)),
+    real: new_world(dealt, rows[dealt]),
     watchers: [Set(), Set(), Set(), Set(), Set()],
   }
 
@@ -69,6 +71,24 @@ fn Model.colors_in(self, world: World, seat: Int) -> Set<Color> {
 // Counts the worlds that look real to the seat's player, and give them this color.
 pub fn Model.count_wearing(self, seat: Int, color: Color) -> Int {
   @worlds.count(world => world.diaries[seat] == @real.diaries[seat] and world.row[seat] == color)
+}
+
+// Of the draws that look real to the watcher, the percentage whose world passes the test. The test
+// is given the world's place in the list.
+fn Model.chance(self, watcher: Int, passes: fn(Int) -> Bool) -> Int {
+  var passing = 0, total = 0
+  for at, world in @worlds {
+    if world.diaries[watcher] != @real.diaries[watcher] { continue }
+    total += world.draws
+    if passes(at) { passing += world.draws }
+  }
+
+  (whole, rest) = (100 * passing / total, 100 * passing % total)
+  if 2 * rest >= total { whole + 1 } else { whole }
+}
+
+pub fn Model.chance_of_wearing(self, seat: Int, color: Color) -> Int {
+  @chance(seat, at => @worlds[at].row[seat] == color)
 }
 
 pub fn Model.row(self) -> Row { @real.row }

@@ -51,6 +51,13 @@ pub fn rewind(round: Round, played: Int) -> Round {
   rerun(round, round.dealt_row(), played) else panic("the same deal went another way")
 }
 
+// The indexes of the human's steps.
+pub fn human_turns(round: Round) -> List<Int> {
+  List
+    .filled_by(round.steps.size, index => index)
+    .filter(index => { round.steps[index].turn.seat == round.human })
+}
+
 // The model after `played` steps. It's deaf to what computers let on after the first `heard`.
 pub fn replay(round: Round, played: Int, heard: Int) -> Model {
   var model = Model(round.supply, round.dealt_row())
