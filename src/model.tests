@@ -91,6 +91,12 @@ pub fn Model.chance_of_wearing(self, seat: Int, color: Color) -> Int {
   @chance(seat, at => @worlds[at].row[seat] == color)
 }
 
+// The watcher's chance, as they reckon it now, that the seat's player is certain in `later`. That
+// has to be this model after any trade, so that its worlds are in the same places.
+pub fn Model.chance_of_certainty(self, watcher: Int, later: Model, seat: Int) -> Int {
+  @chance(watcher, at => later.colors_in(later.worlds[at], seat).size == 1)
+}
+
 pub fn Model.row(self) -> Row { @real.row }
 pub fn Model.rows(self) -> Set<Row> { Set.of(@worlds.map(world => world.row)) }
 

@@ -1,6 +1,6 @@
 // The rules of one round. The real row is private to this module: until the round is over, the
 // screen can ask only for the human's view of it.
-import ./hats { Color, Row, Seat, Supply, Swap, count_worn, seat_count }
+import ./hats { Color, Row, Seat, Supply, Swap, count_worn, seat_count, seats }
 import ./history {
   across, has_named, has_seen, is_certain, is_next_turn, is_possible, may_swap, possible_rows,
   row_after, swaps_by, was_certain,
@@ -198,6 +198,26 @@ pub fn refusal_in(steps: [Step], player: Seat, swap: Swap) -> Refusal? {
   if shown_in(steps, swap.rear) is not none { return :hat_named(swap.rear) }
   if shown_in(steps, swap.front) is not none { return :hat_named(swap.front) }
   none
+}
+
+// Lists the swaps that the player may order, sorted by seats.
+pub fn allowed_swaps(steps: [Step], player: Seat) -> List<Swap> {
+  var swaps = List<Swap>()
+  for rear in seats {
+    for front in rear + 1..seat_count {
+      swap = Swap { rear, front }
+      if refusal_in(steps, player, swap) is none { swaps.push(swap) }
+    }
+  }
+
+  swaps
+}
+
+// Lists the players who haven't named their hat and have a turn to come after this one.
+pub fn contenders_after(steps: [Step], turn: Turn) -> List<Seat> {
+  seats.filter(seat => {
+    shown_in(steps, seat) is none and (seat > turn.seat or turn.lap < lap_count - 1)
+  })
 }
 
 // The human may bluff, guess or overlook a deduction, so nobody reads anything into their choice.

@@ -36,7 +36,7 @@ pub fn mention(player: Player) -> Text {
 
 pub fn row_text(row: Row) -> Text { row.map(color => color.name).join(" ") }
 
-fn indented_table(rows: [List<Text>], alignments: [unicode.Align]) -> Text {
+pub fn indented_table(rows: [List<Text>], alignments: [unicode.Align]) -> Text {
   unicode.format_table(rows, alignments).lines().map(line => "  {line}").join("\n")
 }
 

@@ -1,9 +1,9 @@
 // Which swap a computer player orders. The choice rests on public knowledge alone. If it depended
 // on the player's own view, it would give that view away, and Knowledge would have to allow for it.
 // So nothing here is given a Round, which holds the real row.
-import ./hats { Seat, Swap, seats }
+import ./hats { Seat, Swap }
 import ./knowledge { Knowledge }
-import ./round { Step, Turn, lap_count, refusal_in, shown_in }
+import ./round { Step, Turn, allowed_swaps, contenders_after, refusal_in }
 
 // Returns the swap that most improves the player's prospects, if any does.
 pub fn best_swap(knowledge: Knowledge, steps: [Step], turn: Turn) -> Swap? {
@@ -13,22 +13,15 @@ pub fn best_swap(knowledge: Knowledge, steps: [Step], turn: Turn) -> Swap? {
   var heard = copy knowledge
   heard.hear(turn.seat, none)
 
-  contenders = seats.filter(seat => {
-    shown_in(steps, seat) is none and (seat > turn.seat or turn.lap < lap_count - 1)
-  })
-
+  contenders = contenders_after(steps, turn)
   var best: Swap? = none, best_advantage = advantage(heard, turn.seat, contenders)
-  for rear in seats {
-    for front in rear + 1..seats.size {
-      swap = Swap { rear, front }
-      if refusal_in(steps, turn.seat, swap) is not none { continue }
-      var after = copy heard
-      after.follow(swap)
-      new_advantage = advantage(after, turn.seat, contenders)
-      if new_advantage > best_advantage {
-        best = swap
-        best_advantage = new_advantage
-      }
+  for swap in allowed_swaps(steps, turn.seat) {
+    var after = copy heard
+    after.follow(swap)
+    new_advantage = advantage(after, turn.seat, contenders)
+    if new_advantage > best_advantage {
+      best = swap
+      best_advantage = new_advantage
     }
   }
 

@@ -1,7 +1,7 @@
 import ./hats { Row, Supply }
 import ./model { Model }
 import ./replays { random_round, replay }
-import ./round { Round }
+import ./round { Round, lap_count }
 
 const supply = Supply { red: 3, blue: 3 }
 
