@@ -4,7 +4,7 @@ import ./game { Lineup }
 import ./hats { Seat }
 import ./hindsight { Insight }
 import ./knowledge { View }
-import ./round { Round }
+import ./round { Round, hint_cost }
 import ./screen { listed, mention, row_text }
 
 pub fn write(round: Round, lineup: Lineup) -> List<Text> {
@@ -25,7 +25,9 @@ pub fn write(round: Round, lineup: Lineup) -> List<Text> {
   for index, insight in hindsight.insights(round) {
     lines.push("")
     lines.push(screen.narrate(index + 1, insight.step, lineup))
-    details = reasoning(insight, round, lineup) + effects(insight, rows_open, lineup)
+    details = hint_note(index, round)
+      + reasoning(insight, round, lineup)
+      + effects(insight, rows_open, lineup)
     for detail in details { lines.push("      {detail}") }
     rows_open = insight.rows_left
   }
@@ -37,6 +39,12 @@ fn arrangements(count: Int) -> Text { count.with_noun("arrangement", "arrangemen
 
 fn names(players: [Seat], lineup: Lineup) -> Text {
   listed(players.map(seat => mention(lineup.player(seat))))
+}
+
+// Says so if the human took any hints before the step at `index`.
+fn hint_note(index: Size, round: Round) -> List<Text> {
+  earlier_notes = round.hinted_steps.find(index) else return []
+  if earlier_notes == 0 { ["You took a hint. -{hint_cost}"] } else { ["You took a hint."] }
 }
 
 // What the mover knew as their turn began.

@@ -7,10 +7,10 @@ import ./hats { Seat }
 import ./round { Round }
 import ./screen { indented_table, listed }
 
-pub fn write(round: Round, lineup: Lineup) -> Text {
+pub fn write(round: Round, lineup: Lineup, cost: Int) -> Text {
   outlook = foresight.outlook(round)
   var lines: List<Text> = [
-    "--- Hint ---",
+    if cost > 0 { "--- Hint (-{cost}) ---" } else { "--- Hint ---" },
     "You have seen: {account.view_text(outlook.view, round.human)}",
   ]
   for exclusion in outlook.exclusions { lines += account.explain(exclusion, round, lineup) }

@@ -29,7 +29,7 @@ test "a hint has the account's row and reasons, and the model's colors" (
       else => "That hat was in sight before a swap, so it's {worn}."
     })
 
-    hint = write(rewind(round, index), lineup)
+    hint = write(rewind(round, index), lineup, cost: 0)
     (about_my_hat, _) = hint.cut_text("\nChance")
     expect about_my_hat.lines()[1..].join("\n") == expected.join("\n")
   }
@@ -74,7 +74,9 @@ test "a hint's table has the model's moves, players and chances" (seed: u64, lin
   set_time_limit(120s)
   round = random_round(seed, lineup.seat(Player.you))
   for index in human_turns(round) {
-    lines = write(rewind(round, index), lineup).lines().map(line => line.words().list().join(" "))
+    lines = write(rewind(round, index), lineup, cost: 0)
+      .lines()
+      .map(line => line.words().list().join(" "))
     start = lines.find_where(line => line.starts_with("Chance")) else lines.size
     expect lines[start..] == modeled_table(round, index, lineup)
   }
@@ -86,10 +88,10 @@ test "every deal that has looked the same to me gets the same hint" (seed: u64, 
   round = random_round(seed, me)
   for index in human_turns(round) {
     real = rewind(round, index)
-    hint = write(real, lineup)
+    hint = write(real, lineup, cost: 0)
     for dealt in round.supply.rows() {
       other = rerun(round, dealt, index) else continue
-      if other.human_view() == real.human_view() { expect write(other, lineup) == hint }
+      if other.human_view() == real.human_view() { expect write(other, lineup, cost: 0) == hint }
     }
   }
 }

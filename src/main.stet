@@ -37,7 +37,10 @@ fn take_turn(edit game: Game, edit input: io.Reader) {
     match command {
       :quit => fail Quit {}
       :help => print_paragraph("{screen.rules()}\n")
-      :hint => print_paragraph("{hint.write(game.round, game.lineup)}\n")
+      :hint => {
+        cost = game.round.pay_for_hint()
+        print_paragraph("{hint.write(game.round, game.lineup, cost)}\n")
+      }
       :move(move) => {
         game.round.play_human(move) catch refusal {
           Console.print(screen.refusal(refusal))

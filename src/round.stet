@@ -14,6 +14,7 @@ pub type Lap = Int where 0 <= it < lap_count
 
 pub const points_by_lap: [Int; lap_count] = [5, 3, 2]
 pub const wrong_name_penalty = 5  // So that a coin toss never pays.
+pub const hint_cost = 1           // Once a round, however many are taken.
 
 pub data Turn { lap: Lap, seat: Seat }
 pub type Move = name(Color) | pass | swap(Swap)
@@ -57,6 +58,8 @@ pub type Round {
   pub readonly knowledge: Knowledge,
   pub readonly steps: List<Step> = [],
   pub readonly turn: Turn? = Turn { lap: 0, seat: 0 },  // This is none once the round is over.
+  // The indexes of the steps before which the human took any hints. The last may be yet to come.
+  pub readonly hinted_steps: List<Size> = [],
   dealt: Row,
   row: Row,
 }
@@ -183,7 +186,17 @@ fn swapped_in(steps: [Step], seat: Seat) -> Bool {
 }
 
 pub fn Round.points(self, seat: Seat) -> Int {
-  @steps.sum(step => if step.turn.seat == seat { step.points() } else { 0 })
+  earned = @steps.sum(step => if step.turn.seat == seat { step.points() } else { 0 })
+  if seat == @human and not @hinted_steps.is_empty() { earned - hint_cost } else { earned }
+}
+
+// Notes that the human has taken a hint, and returns what this one cost.
+pub fn Round.pay_for_hint(edit self) -> Int {
+  require @turn?.seat == @human
+
+  cost = if @hinted_steps.is_empty() { hint_cost } else { 0 }
+  @hinted_steps.push_unique(@steps.size)
+  cost
 }
 
 pub fn Round.refusal(self, player: Seat, swap: Swap) -> Refusal? {

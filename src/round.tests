@@ -74,6 +74,19 @@ test "naming a color that isn't in the supply is refused as a slip" {
   expect round.steps.is_empty()
 }
 
+test "only the first hint of a round costs a point, whether or not the hat is named" {
+  (last, points) = each((Move.name(:red), 1), (Move.name(:blue), -6), (Move.pass, -1))
+  var round = even_round(human: 4), costs = List<Int>()
+  for move in [Move.pass, :pass, last] {
+    round.run_computers()
+    costs += [round.pay_for_hint(), round.pay_for_hint()]
+    round.play_human(move)
+  }
+
+  expect costs == [1, 0, 0, 0, 0, 0]
+  expect round.scores() == [0, 5, 5, 5, points]
+}
+
 // Picks a swap that's allowed, or none.
 fn any_swap(round: Round, player: Seat, edit rng: random.Rng) -> Swap? {
   a = rng.below(5)

@@ -2,7 +2,7 @@
 import unicode
 import ./game { Game, Lineup, Player, round_count }
 import ./hats { Color, Row, Seat, Supply, seat_count, seats }
-import ./round { Lap, Refusal, Step, lap_count, points_by_lap, wrong_name_penalty }
+import ./round { Lap, Refusal, Step, hint_cost, lap_count, points_by_lap, wrong_name_penalty }
 
 pub fn rules() -> Text {
   """
@@ -16,6 +16,8 @@ pub fn rules() -> Text {
       swap 2 4           Once a round, order two unnamed hats to trade heads. One
                          may be yours. All hear the order, but nobody sees the hats
                          move. Names work too: swap me dev.
+      hint               See what you can deduce, and what each swap may do. It
+                         costs {hint_cost} point a round, but not your turn.
       help, quit         Read this again, or stop.
 
     Your rivals never guess and never forget. Each names their hat on the first turn

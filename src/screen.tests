@@ -57,6 +57,11 @@ test "the prompt offers a swap only while there are two hats to trade" {
 
 expect rules().contains("for 3 laps") and rules().contains("you score 5, 3 or 2, by the lap")
 expect rules().contains("lose 5.")
+expect rules().contains("""
+    hint               See what you can deduce, and what each swap may do. It
+                       costs 1 point a round, but not your turn.
+    help, quit
+  """)
 
 expect verdict([:you]) == "You win!"
 expect verdict([:dev]) == "Dev wins."
