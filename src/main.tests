@@ -475,7 +475,7 @@ test "a round ends with the hats as they now are, and the points for the round a
   })
 }
 
-type Typed = pass | name(Color) | swap(Seat, Seat) | help
+type Typed = pass | name(Color) | swap(Seat, Seat) | help | hint
 type Session = List<Typed> where it.size <= 40
 
 // Every line is followed by `why` and Enter, which on a turn are only slips. So however the game
@@ -487,6 +487,7 @@ fn input_of(session: Session) -> Text {
       :name(color) => "{color.name}"
       :swap(a, b) => "swap {a + 1} {b + 1}"
       :help => "help"
+      :hint => "hint"
     }
   })
 
@@ -509,9 +510,36 @@ test "each move that's typed is played or rightly refused, in every round" with 
     for b in 0..5 { moves.push(:swap(a, b)) }
   }
 
+  moves.push(:hint)
+
   with_game(() => {
     for seed, move in moves {
       play_refereed(u64(seed), List.filled_by(40, at => if at % 2 == 0 { move } else { :pass }))
     }
+  })
+}
+
+// What's printed of a game, less its hints and all that counts points.
+fn without_hints_or_scores(output: Str) -> List<Text> {
+  output.split_text("\n\n")
+    .filter(paragraph => not paragraph.starts_with("--- Hint") and not paragraph.contains("Total"))
+    .flat_map(paragraph => paragraph.lines())
+    .filter(
+      line => not ["Your turn", "Type why", "took a hint", " win", "a tie"].any(
+        words => line.contains(words)
+      )
+    )
+    .map(line => "{line}")
+}
+
+test "hints change no deal and no move" (seed: u64, session: Session) with scenarios {
+  set_time_limit(120s)
+  with_game(() => {
+    plain = input_of(session.filter(typed => typed != :hint))
+    hinted = plain.lines().map(line => "hint\n{line}\n").join("")
+    output = run_command("--seed {seed}", input: hinted).stdout
+    expect output.count("--- Hint (-1) ---") == 5
+    expect without_hints_or_scores(output)
+      == without_hints_or_scores(run_command("--seed {seed}", input: plain).stdout)
   })
 }

@@ -12,6 +12,7 @@ type Referee {
   position: Int = 0,  // Of the next turn, among a round's fifteen.
   laps_announced: Int = 0,
   steps_at_last_board: Int? = none,
+  hinted_steps: Set<Int> = Set(),  // Numbered from 1.
   round_points: Map<Text, Int> = Map(),
   totals: Map<Text, Int> = Map(),
 }
@@ -65,7 +66,7 @@ fn Referee.follow_step(edit self, words: [Str]) -> Text {
     points = if said == worn { [5, 3, 2][lap] } else { -5 }
     outcome = if said == worn { "Right! +{points}" } else { "Wrong, it's {worn}! {points}" }
     action = "{if is_human { "name" } else { "names" }} {said}. {outcome}"
-    @round_points[player] = points
+    @round_points[player] += points
     @hats[seat].is_named = true
   } else if words.find("hats") is some(at) {
     (a, b) = (seat_of(words[at + 1]), seat_of(words[at + 3]))
@@ -116,8 +117,38 @@ fn Referee.objection(self, typed: [Str], supply: Str) -> Text? {
   }
 }
 
+// Charges for a hint, and returns its heading.
+fn Referee.follow_hint(edit self) -> Text {
+  is_first = @hinted_steps.is_empty()
+  @hinted_steps.add(@steps + 1)
+  if not is_first { return "--- Hint ---" }
+  @round_points["You"] -= 1
+  "--- Hint (-1) ---"
+}
+
+fn Referee.seen_row(self) -> Text {
+  var hats: List<Text> = @hats.map(hat => if hat.is_seen or hat.is_named { hat.color } else { "?" })
+  hats[@human()] = "[{hats[@human()]}]"
+  hats.join(" ")
+}
+
+// A referee doesn't reason, so all that they ask of the rest of a hint is that it allows the real
+// hat. hint.tests checks each line of it.
+fn Referee.check_hint_line(self, line: Str) {
+  worn = @hats[@human()].color
+  match line.words().list() {
+    ["You", "have", ..] => { expect line == "You have seen: {@seen_row()}" }
+    ["Not", color, ..] => { expect not color.starts_with(worn) }
+    ["So" | "That" | "It", ..] => { expect line.contains(" {worn}") }
+    words => {
+      expect words[0] is "or" | "Chance" | "Move" | "pass" | "swap"
+    }
+  }
+}
+
 // Takes in the answer to a typed line. Unless there's an objection, it has to be that very move.
 fn Referee.follow_answer(edit self, words: [Str], typed: [Str], supply: Str) -> Text {
+  if typed is ["hint"] { return @follow_hint() }
   if @objection(typed, supply) is some(objection) { return objection }
   move: Text = match typed {
     ["pass"] => "You pass."
@@ -132,8 +163,13 @@ fn Referee.follow_answer(edit self, words: [Str], typed: [Str], supply: Str) -> 
 
 // Every line has to be one that the referee would have written, so nothing else can be let slip.
 fn Referee.follow_play(edit self, play: Str, edit unread: List<Str>, supply: Str) {
-  var unanswered: Str? = none
+  var unanswered: Str? = none, is_in_hint = false
   for line in play.lines().filter(line => not line.is_blank()) {
+    if is_in_hint and not line.starts_with("Your turn") {
+      @check_hint_line(line)
+      continue
+    }
+
     words = line.words().list()
     expected: Text = match words {
       _ if unanswered is some(typed) => @follow_answer(words, typed.words().list(), supply)
@@ -157,6 +193,7 @@ fn Referee.follow_play(edit self, play: Str, edit unread: List<Str>, supply: Str
     }
 
     expect words.join(" ") == expected
+    is_in_hint = unanswered == "hint"
     unanswered = if words is ["Your", ..] { unread.remove(0) } else { none }
     if unanswered == "help" { unanswered = none }  // Its answer has been cut from `play`.
   }
@@ -176,6 +213,15 @@ fn Referee.check_ending(edit self, ending: Str) {
   expect lines[1..7].map(line => line.words().list().join(" "))
     == ["Score Round Total"]
       + ranked.map(player => "{player} {@round_points[player]} {@totals[player]}")
+}
+
+// Each step that had any hints before it has one line to say so, straight below its own.
+fn Referee.check_hint_notes(self, account: Str) {
+  expect account.count("hint") == @hinted_steps.size
+  paragraphs = account.split_text("\n\n").list()
+  for at, step in @hinted_steps.keys() {
+    expect paragraphs[step].lines()[1] == "      You took a hint.{if at == 0 { " -1" } else { "" }}"
+  }
 }
 
 fn Referee.verdict(self) -> Text {
@@ -203,6 +249,7 @@ pub fn check_game(input: Str, output: Str) {
       supplies[index],
     )
     referee.check_ending(between(round, "The round is over.", "Type why"))
+    referee.check_hint_notes(between(round, "Who knew what", "Type why"))
     while unread.remove(0) != "" {}  // Only a blank line ends the break.
     referee.players.push(referee.players.remove(0))
   }
