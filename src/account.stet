@@ -4,7 +4,7 @@ import ./game { Lineup }
 import ./hats { Seat }
 import ./hindsight { Insight }
 import ./knowledge { View }
-import ./round { Round, hint_cost }
+import ./round { Round, Step, hint_cost }
 import ./screen { listed, mention, row_text }
 
 pub fn write(round: Round, lineup: Lineup) -> List<Text> {
@@ -53,7 +53,7 @@ fn reasoning(insight: Insight, round: Round, lineup: Lineup) -> List<Text> {
   var lines: List<Text> = [
     "{lineup.player(mover).title} had seen: {view_text(insight.view, mover)}",
   ]
-  for exclusion in insight.exclusions { lines += explain(exclusion, round, lineup) }
+  for exclusion in insight.exclusions { lines += explain(exclusion, round.steps, lineup) }
 
   colors = listed(insight.possible.map(color => "{color.name}"), "or")
   is_certain = insight.possible.size == 1
@@ -80,7 +80,7 @@ pub fn view_text(view: View, mover: Seat) -> Text {
 }
 
 // Returns no lines for a remembered hat, which needs no reasoning color by color.
-pub fn explain(exclusion: Exclusion, round: Round, lineup: Lineup) -> List<Text> {
+pub fn explain(exclusion: Exclusion, steps: [Step], lineup: Lineup) -> List<Text> {
   color = exclusion.color.name
   match exclusion.clue {
     :remembered => []
@@ -88,14 +88,14 @@ pub fn explain(exclusion: Exclusion, round: Round, lineup: Lineup) -> List<Text>
     :steps(cited) => List.filled_by(cited.size, line => {
       opening = if line == 0 { "Not {color}," } else { " " }
       ending = if line == cited.size - 1 { "." } else { "," }
-      "{opening} or {otherwise(cited[line], round, lineup)}{ending}"
+      "{opening} or {otherwise(cited[line], steps, lineup)}{ending}"
     })
   }
 }
 
 // How the step at `index` would have gone with a deal that fails there.
-fn otherwise(index: Size, round: Round, lineup: Lineup) -> Text {
-  step = round.steps[index]
+fn otherwise(index: Size, steps: [Step], lineup: Lineup) -> Text {
+  step = steps[index]
   would = if step.event is :named(_, _) { "couldn't" } else { "would" }
   "{lineup.player(step.turn.seat).title} {would} have been certain at step {index + 1}"
 }

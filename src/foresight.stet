@@ -1,6 +1,7 @@
 // What the human can work out on their turn, from what they've seen and heard so far.
-import ./clues { Exclusion, find_exclusions }
+import ./clues { Exclusion, find_exclusions, is_right_clue }
 import ./hats { Color, Row, Seat, Supply, Swap }
+import ./history { has_named, has_seen, is_certain, is_possible, looks_the_same }
 import ./knowledge { View, fits }
 import ./round { Round, allowed_swaps, contenders_after, with_shown_hats }
 
@@ -20,26 +21,89 @@ pub data Outlook {
 pub fn outlook(round: Round) -> Outlook {
   require round.turn?.seat == round.human
 
+  outlook_from(round, with_shown_hats(round.human_view(), round.steps))
+}
+
+// The view is all that this may know of the real row, or the proof that a hint never peeks fails.
+fn outlook_from(round: Round, view: View) -> Outlook {
+  proved require round.turn?.seat == round.human, is_true_view(round, view)
+
+  spec real = round.real_row()
+
+  // The real color is never left out, and it stands alone exactly when the human is certain.
+  claim result.possible.any(chance => chance.color == real[round.human])
+  claim (result.possible.size == 1)
+    == is_certain(round.supply, round.human, round.steps, round.human, real)
+
+  // A color is listed just when some arrangement that fits all that they know gives it to them.
+  claim every color: Color {
+    result.possible.any(chance => chance.color == color) == any row: Row {
+      is_possible(round.supply, round.human, round.steps, row)
+        and looks_the_same(round.steps, round.human, real, row)
+        and row[round.human] == color
+    }
+  }
+
+  // Every reason is true as it stands, and cites no step that it doesn't need.
+  claim result.view == view
+  claim every exclusion in result.exclusions {
+    is_right_clue(round, round.steps.size, result.view, exclusion.color, exclusion.clue)
+  }
+
   turn = round.turn else panic("the round is over")
-  me = turn.seat
-  view = with_shown_hats(round.human_view(), round.steps)
+  prove every row in round.knowledge.rows {
+    fits(view, row) == looks_the_same(round.steps, round.human, real, row)
+  }
+
   rows = round.knowledge.rows.filter(row => fits(view, row))
-  colors = Color.all.filter(color => round.knowledge.could_wear(me, view, color))
+  possible = color_chances(round.supply, rows, round.human)
+  prove rows.has(real)
+  prove is_certain(round.supply, round.human, round.steps, round.human, real)
+    == rows.all(row => row[round.human] == real[round.human])
+  prove (possible.size == 1) == rows.all(row => row[round.human] == real[round.human])
+
   contenders = contenders_after(round.steps, turn)
   var prospects: List<Prospect> = [prospect(round, rows, contenders, none)]
-  for swap in allowed_swaps(round.steps, me) {
+  for swap in allowed_swaps(round.steps, round.human) {
     prospects.push(prospect(round, rows, contenders, swap))
   }
 
   Outlook {
     view,
-    possible: colors.map(color => {
-      Chance { color, percent: chance(round.supply, rows, row => row[me] == color) }
-    }),
+    possible,
     exclusions: find_exclusions(round, round.steps.size, view),
     contenders,
     prospects,
   }
+}
+
+// True if the view has just the hats that the human has seen, or that have been held up.
+spec fn is_true_view(round: Round, view: View) -> Bool {
+  every seat: Seat {
+    view[seat]
+      == if has_seen(round.steps, round.human, seat) or has_named(round.steps, seat) {
+        some(round.real_row()[seat])
+      } else {
+        none
+      }
+  }
+}
+
+// Lists the colors that `rows` put on the seat.
+fn color_chances(supply: Supply, rows: [Row], seat: Seat) -> List<Chance> {
+  claim every color: Color {
+    result.any(chance => chance.color == color) == rows.any(row => row[seat] == color)
+  }
+
+  claim if result.size > 1 { result[0].color != result[1].color }
+
+  var chances = List<Chance>()
+  for color in Color.all {
+    if not rows.any(row => row[seat] == color) { continue }
+    chances.push(Chance { color, percent: chance(supply, rows, row => row[seat] == color) })
+  }
+
+  chances
 }
 
 // `rows` are those that the human can't rule out, but each contender reasons from all that are

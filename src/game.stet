@@ -70,6 +70,10 @@ pub fn Game.is_last_round(self) -> Bool { @lineup.round_index == round_count - 1
 pub fn Game.next_round(edit self) {
   require @round.turn is none, not @is_last_round()
 
+  // The next round doesn't depend on anyone's points, so a hint can't change a deal.
+  spec unscored = start_round(old @seed, old @lineup.round_index + 1, [0; seat_count])
+  claim identical(self, Game { ..unscored, earlier_points: @earlier_points })
+
   var totals = [0; seat_count]
   for player in Player.all { totals[Int(player)] = @total(player) }
   self = start_round(@seed, @lineup.round_index + 1, totals)

@@ -4,18 +4,22 @@ import ./account
 import ./foresight { Outlook }
 import ./game { Lineup }
 import ./hats { Seat }
-import ./round { Round }
+import ./round { Round, Step }
 import ./screen { indented_table, listed }
 
 pub fn write(round: Round, lineup: Lineup, cost: Int) -> Text {
-  outlook = foresight.outlook(round)
+  put_in_words(foresight.outlook(round), round.steps, round.human, lineup, cost)
+}
+
+// This isn't given the Round, which holds the real row.
+fn put_in_words(outlook: Outlook, steps: [Step], me: Seat, lineup: Lineup, cost: Int) -> Text {
   var lines: List<Text> = [
     if cost > 0 { "--- Hint (-{cost}) ---" } else { "--- Hint ---" },
-    "You have seen: {account.view_text(outlook.view, round.human)}",
+    "You have seen: {account.view_text(outlook.view, me)}",
   ]
-  for exclusion in outlook.exclusions { lines += account.explain(exclusion, round, lineup) }
+  for exclusion in outlook.exclusions { lines += account.explain(exclusion, steps, lineup) }
 
-  lines.push(conclusion(outlook, round.human))
+  lines.push(conclusion(outlook, me))
   can_swap = outlook.prospects.any(prospect => prospect.swap is not none)
   if can_swap and not outlook.contenders.is_empty() {
     lines.push("Chance of being certain straight after your move:")
@@ -49,4 +53,15 @@ fn prospects_table(outlook: Outlook, lineup: Lineup) -> Text {
   })
 
   indented_table([["Move"] + names] + rows, [:left] + List.filled(names.size, unicode.Align.right))
+}
+
+// A hint never peeks: if two rounds have gone the same way in public, and agree on the hats that
+// the human has seen, they get the same hint, whatever the other hats are.
+pub proof fn hidden_hats_do_not_show(a: Round, b: Round, lineup: Lineup, cost: Int) {
+  require a.supply == b.supply, a.human == b.human, a.steps == b.steps, a.turn == b.turn
+  require a.turn?.seat == a.human, a.human_view() == b.human_view()
+
+  claim write(a, lineup, cost) == write(b, lineup, cost)
+
+  prove a.knowledge == b.knowledge
 }

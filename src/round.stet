@@ -2,8 +2,8 @@
 // screen can ask only for the human's view of it.
 import ./hats { Color, Row, Seat, Supply, Swap, count_worn, seat_count, seats }
 import ./history {
-  across, has_named, has_seen, is_certain, is_next_turn, is_possible, may_swap, possible_rows,
-  row_after, swaps_by, was_certain,
+  across, has_named, has_seen, has_shown_hats, is_certain, is_next_turn, is_possible, may_swap,
+  possible_rows, row_after, swaps_by, was_certain,
 }
 import ./knowledge { Knowledge, View }
 
@@ -111,6 +111,8 @@ pub type Round {
   claim every step in @steps {
     if step.event is :named(_, worn) { @row[step.turn.seat] == worn }
   }
+  // And every open arrangement has it there.
+  claim every row in @knowledge.rows { has_shown_hats(@steps, row) }
   // Every swap was allowed when it was made.
   claim every index, step in @steps {
     if step.event is :swapped(swap) { may_swap(@steps[..index], step.turn.seat, swap) }
@@ -132,6 +134,9 @@ pub fn Round.human_view(self) -> View {
 
   @knowledge.view(@human, @row)
 }
+
+// For claims alone. No code can call this.
+pub spec fn Round.real_row(self) -> Row { @row }
 
 // The turn on which step `index` was played. Past the last step, it's the one that's open now.
 pub fn Round.turn_at(self, index: Size) -> Turn? { @steps.get(index)?.turn else @turn }
@@ -172,7 +177,27 @@ pub fn shown_in(steps: [Step], seat: Seat) -> Color? {
 
 // Adds the hats that were held up in these steps to a player's view.
 pub fn with_shown_hats(take view: View, steps: [Step]) -> View {
-  for step in steps {
+  claim every seat: Seat {
+    if has_named(steps, seat) {
+      any step in steps {
+        step.turn.seat == seat and step.event is :named(_, worn) and result[seat] == worn
+      }
+    } else {
+      result[seat] == (old view)[seat]
+    }
+  }
+
+  for index, step in steps {
+    invariant every seat: Seat {
+      if has_named(steps[..index], seat) {
+        any done in steps[..index] {
+          done.turn.seat == seat and done.event is :named(_, worn) and view[seat] == worn
+        }
+      } else {
+        view[seat] == (old view)[seat]
+      }
+    }
+
     if step.event is :named(_, worn) { view[step.turn.seat] = worn }
   }
 
@@ -193,6 +218,14 @@ pub fn Round.points(self, seat: Seat) -> Int {
 // Notes that the human has taken a hint, and returns what this one cost.
 pub fn Round.pay_for_hint(edit self) -> Int {
   require @turn?.seat == @human
+
+  // A hint changes the human's points, by just what it's said to cost, and nothing else.
+  claim identical(self, Round { ..old self, hinted_steps: @hinted_steps })
+  claim result == if (old @hinted_steps).is_empty() { 1 } else { 0 }
+  claim not @hinted_steps.is_empty()
+  claim every seat: Seat {
+    @points(seat) == (old self).points(seat) - if seat == @human { result } else { 0 }
+  }
 
   cost = if @hinted_steps.is_empty() { hint_cost } else { 0 }
   @hinted_steps.push_unique(@steps.size)
@@ -215,6 +248,8 @@ pub fn refusal_in(steps: [Step], player: Seat, swap: Swap) -> Refusal? {
 
 // Lists the swaps that the player may order, sorted by seats.
 pub fn allowed_swaps(steps: [Step], player: Seat) -> List<Swap> {
+  claim every swap: Swap { result.has(swap) == may_swap(steps, player, swap) }
+
   var swaps = List<Swap>()
   for rear in seats {
     for front in rear + 1..seat_count {
@@ -310,6 +345,7 @@ pub spec fn Round.follows(self, earlier: Round, move: Move) -> Bool {
     and @supply == earlier.supply
     and @human == earlier.human
     and @dealt == earlier.dealt
+    and @hinted_steps == earlier.hinted_steps
     and move == match last.event {
       :named(said, _) => Move.name(said)
       :swapped(swap) => Move.swap(swap)
