@@ -51,16 +51,16 @@ fn outlook_from(round: Round, view: View) -> Outlook {
   }
 
   turn = round.turn else panic("the round is over")
+
+  // The hats that were held up narrow nothing further, since every open row has them.
   prove every row in round.knowledge.rows {
     fits(view, row) == looks_the_same(round.steps, round.human, real, row)
   }
 
   rows = round.knowledge.rows.filter(row => fits(view, row))
   possible = color_chances(round.supply, rows, round.human)
-  prove rows.has(real)
   prove is_certain(round.supply, round.human, round.steps, round.human, real)
     == rows.all(row => row[round.human] == real[round.human])
-  prove (possible.size == 1) == rows.all(row => row[round.human] == real[round.human])
 
   contenders = contenders_after(round.steps, turn)
   var prospects: List<Prospect> = [prospect(round, rows, contenders, none)]

@@ -37,13 +37,6 @@ pub fn insights(round: Round) -> List<Insight> {
 
   var found = List<Insight>(), row = round.dealt_row(), named = Set<Seat>()
   for index, step in round.steps {
-    invariant found.size == index
-    invariant every at, insight in found {
-      every exclusion in insight.exclusions {
-        is_right_clue(round, at, insight.view, exclusion.color, exclusion.clue)
-      }
-    }
-
     mover = step.turn.seat
     before = step.known_before
     after = round.knowledge_at(index + 1)

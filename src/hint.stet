@@ -63,5 +63,6 @@ pub proof fn hidden_hats_do_not_show(a: Round, b: Round, lineup: Lineup, cost: I
 
   claim write(a, lineup, cost) == write(b, lineup, cost)
 
+  // What everyone knows is fixed by what has happened in public.
   prove a.knowledge == b.knowledge
 }

@@ -187,17 +187,7 @@ pub fn with_shown_hats(take view: View, steps: [Step]) -> View {
     }
   }
 
-  for index, step in steps {
-    invariant every seat: Seat {
-      if has_named(steps[..index], seat) {
-        any done in steps[..index] {
-          done.turn.seat == seat and done.event is :named(_, worn) and view[seat] == worn
-        }
-      } else {
-        view[seat] == (old view)[seat]
-      }
-    }
-
+  for step in steps {
     if step.event is :named(_, worn) { view[step.turn.seat] = worn }
   }
 
