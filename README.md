@@ -17,6 +17,7 @@ from the back of the line (seat 1) to the front (seat 5).
 | `red`, `blue` or `green` | Name your hat and show it to all. Right scores 5, 3 or 2, by the lap. Wrong loses 5. |
 | `pass` | Wait, and listen. |
 | `swap 2 4` or `swap me dev` | Have two unnamed hats trade heads, once a round. All hear which two, but nobody sees them move. |
+| `hint` | See what you can deduce, and what each swap may do. It costs 1 point a round, but not your turn. |
 | `why` | After a round, read who knew what at each step. |
 | `help`, `quit` | Read the rules, or stop. |
 
@@ -40,6 +41,20 @@ times and type `why`:
           Not blue, or Ada would have been certain at step 1,
             or Cleo would have been certain at step 4.
           So it had to be red.
+
+If you're stuck, ask for a hint. With seed 4, pass twice and type `hint`:
+
+    --- Hint (-1) ---
+    You have seen: red red [?] blue blue
+    It could be red (50%) or blue (50%).
+    Chance of being certain straight after your move:
+      Move      Cleo
+      pass      100%
+      swap 3 4    0%
+
+So Cleo is certain, and swapping with her would spoil that. The table has a column for each player
+with a turn to come. A chance is taken over the deals that fit all that you know, and each counts
+once for every way of drawing it from the box.
 
 ## What's proved
 These hold for every supply, deal and sequence of moves. src/history.stet defines their terms from
@@ -70,12 +85,22 @@ what has happened in the round, apart from the code that plays it.
   happened in public. So neither its order nor a repeat in it can point to the real one.
 - Nothing asks a round for its deal or its final row until it's over.
 
-**Reasons in the account**
+**Reasons, in the account and in a hint**
 - Take each deal that fits what the mover had seen, and would give them the color that a reason
   rules out. Each fails at an earlier step: the first at which a rival would have been certain and
   wasn't, or couldn't have been and was. The steps that are found for the reason are all of those
   and no others, each once, earliest first.
 - A color is found to be "accounted for" only when there's no such deal.
+
+**Hints**
+- A hint is the same, word for word, whatever the hats are that you haven't seen, so long as the
+  round has gone the same way in public.
+- The colors that are found for a hint are just those that some open arrangement that matches the
+  hats you've seen gives you. Your real one is among them, and it's the only one exactly when you
+  can be certain. The row that's found has just the hats that you've seen or that were held up.
+- Paying for a hint takes 1 point from you the first time in a round, and none after that. It
+  changes nothing else but the list of hints taken, which doesn't enter into the rules above for a
+  rival's move. The next round's deal and haste don't depend on anyone's points.
 
 ## What's only tested
 - That haste has nothing to do with the deal, by counting over many seeds. The proof about rivals
@@ -89,8 +114,12 @@ what has happened in the round, apart from the code that plays it.
   leaves out: the "had seen" line, which colors get a reason, and putting the steps into words.
   Another test reads the printed reasons, and plays the round again with each deal that they rule
   out.
+- A hint's chances, its table's rows and columns, and putting it into words, against the same model.
+  Its row and reasons are compared with the account's.
+- That each hint is paid for and noted in the account, by the referee. Another test plays games with
+  and without hints, and finds the same deals and moves.
 - That a rival picks its best swap, against the same model.
 - Points, the seats and supplies of each round, seeds, commands and the wording on the screen.
 
-It isn't proved that the program never panics. That a move is made in its turn, and that a round is
-over before the next begins, are checked at run time.
+It isn't proved that the program never panics. That a move is made or a hint taken in its turn, and
+that a round is over before the next begins, are checked at run time.
