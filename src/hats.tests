@@ -1,5 +1,3 @@
-import arrays
-
 test "a supply lists each of its rows once" {
   expect Supply { red: 5, blue: 0 }.rows() == [[:red, :red, :red, :red, :red]]
   expect Supply { red: 3, blue: 3 }.rows().size == 20
@@ -24,7 +22,8 @@ test "a row has as many ways as there are draws of five hats that give it" {
   var draws = Map<Row, Int>()
   for n in 0..7.pow(5) {
     picks = [n % 7, n / 7 % 7, n / 49 % 7, n / 343 % 7, n / 2401]
-    if Set.of(picks).size == 5 { draws.increment(arrays.map(picks, pick => box[pick])) }
+    row: Row = [box[picks[0]], box[picks[1]], box[picks[2]], box[picks[3]], box[picks[4]]]
+    if Set.of(picks).size == 5 { draws.increment(row) }
   }
 
   supply = Supply { red: 4, blue: 2, green: 1 }
