@@ -139,7 +139,12 @@ pub fn Round.human_view(self) -> View {
 pub spec fn Round.real_row(self) -> Row { @row }
 
 // The turn on which step `index` was played. Past the last step, it's the one that's open now.
-pub fn Round.turn_at(self, index: Size) -> Turn? { @steps.get(index)?.turn else @turn }
+pub fn Round.turn_at(self, index: Size) -> Turn? {
+  // The claims about reasons rest on this, to say who the mover is.
+  claim if index <= @steps.size { is_next_turn(@steps[..index], result) }
+
+  @steps.get(index)?.turn else @turn
+}
 
 // What everyone knew as that turn began.
 pub fn Round.knowledge_at(self, index: Size) -> read Knowledge {
