@@ -37,17 +37,17 @@ None.
   first step at which a rival would have been certain and wasn't, or couldn't have been and was.
 - The reason cites each such step once, earliest first, on a line of its own. So it never cites a
   move of yours, and may cite one rival twice.
-- `hint`, on your turn, gives the account's "seen" row and reasons for that turn. Then it gives your
-  color, or else the chance of each one that's possible, in the order red, blue, green.
+- `hint`, on your turn, gives the account's "seen" row and reasons for that turn. Then it gives
+  your color, or else the chance of each one that's possible, in the order red, blue, green.
 - A chance is taken over the deals that fit all that you know, and each counts once for every way of
   drawing it from the box. It's rounded to a whole percent, halves up, whatever the total then is.
 - A hint's table has a row for `pass`, and then one for each swap that you may order, by seats. It
-  has a column for each player, you included, who hasn't named their hat and has a turn to come after
-  this one. It's left out if you can't swap, or if there's no such player.
+  has a column for each player, you included, who hasn't named their hat and has a turn to come
+  after this one. It's left out if you can't swap, or if there's no such player.
 - A cell is the chance that the player is certain straight after that move, before anyone else
   moves. That includes what they'd learn from a hat that the swap brings into their sight.
-- The first hint in a round costs 1 point, whether or not you name your hat, and later ones are free.
-  It counts in the score table and the verdict, but not in a step's own "+5" or "-5".
+- The first hint in a round costs 1 point, whether or not you name your hat, and later ones are
+  free. It counts in the score table and the verdict, but not in a step's own "+5" or "-5".
 - A hint isn't a step, doesn't use your turn or your swap, and isn't heard by rivals. Between rounds
   it isn't understood. The account has one line at each step before which you took any.
 - After each round, the back player walks to the front. You stand in seats 3, 2, 1, 5 and 4.
