@@ -1,7 +1,10 @@
 # Notes
 
 ## Open questions about the spec
-None.
+- What should `why 3` print while round 3 is being played? The ticket asks for "each step that has
+  been played in it", and refuses only a round that hasn't begun. But an account gives the deal and
+  what each player had seen, so it would show me my own hat, against rule 5. For now it says
+  "Round 3 has no account yet." until the round is over. It could instead list the public steps.
 
 ## Rules that must always hold
 1. A computer player names its hat only when every arrangement consistent with its knowledge agrees,
@@ -19,6 +22,9 @@ None.
 10. A hint is true and complete: it names one color exactly when what I know settles it, and never
     leaves out my real one.
 11. Hints change my points, and never a deal or anyone's move.
+12. An earlier round's account reads as it did when that round ended, with the same players, seats
+    and hints.
+13. Reading an account changes no deal, move or score.
 
 ## Other rules that a player would notice
 - Everyone hears which two seats trade, and nobody sees the hats move.
@@ -50,6 +56,11 @@ None.
   free. It counts in the score table and the verdict, but not in a step's own "+5" or "-5".
 - A hint isn't a step, doesn't use your turn or your swap, and isn't heard by rivals. Between rounds
   it isn't understood. The account has one line at each step before which you took any.
+- `why` and a round's number, at any prompt, prints the account of a round that's over, under a
+  heading that gives the round and its supply. It's free, isn't a hint or a step, and is followed by
+  the same prompt, with no new board. Any other round from 1 to 5 "has no account yet".
+- `why` followed by anything else, or alone on your turn, is told to give one round from 1 to 5.
+  Alone after a round, it prints that round's account under a heading with no number.
 - After each round, the back player walks to the front. You stand in seats 3, 2, 1, 5 and 4.
 - The supplies, as red, blue and green, are 3-3-0, 4-3-0, 4-2-1, 3-2-1 and 2-2-2, in that order.
 - The highest total wins, and a tie stands. The score table puts the highest total first, and lists
