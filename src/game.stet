@@ -47,7 +47,11 @@ pub type Game {
   seed: u64,
   is_hasty: [Bool; seat_count],       // By seat: who is willing to swap in this round's first lap.
   earlier_points: [Int; seat_count],  // By player, from the rounds before this one.
+  earlier_rounds: Map<RoundIndex, Round> = Map(),
 }
+  claim every index, earlier in @earlier_rounds {
+    index < @lineup.round_index and earlier.turn is none
+  }
 
 pub fn Game.new(seed: u64) -> Game { start_round(seed, 0, [0; seat_count]) }
 
@@ -72,11 +76,34 @@ pub fn Game.next_round(edit self) {
 
   // The next round doesn't depend on anyone's points, so a hint can't change a deal.
   spec unscored = start_round(old @seed, old @lineup.round_index + 1, [0; seat_count])
-  claim identical(self, Game { ..unscored, earlier_points: @earlier_points })
+  claim identical(self, Game {
+    ..unscored,
+    earlier_points: @earlier_points,
+    earlier_rounds: @earlier_rounds,
+  })
+
+  // Each round that's over, including the one that has just ended, is kept as it was.
+  claim every index: RoundIndex {
+    identical(@finished_round(index), (old self).finished_round(index))
+  }
 
   var totals = [0; seat_count]
   for player in Player.all { totals[Int(player)] = @total(player) }
-  self = start_round(@seed, @lineup.round_index + 1, totals)
+  var earlier_rounds = @earlier_rounds
+  earlier_rounds[@lineup.round_index] = @round
+  self = Game { ..start_round(@seed, @lineup.round_index + 1, totals), earlier_rounds }
+}
+
+// Returns the round as it ended, or none if it hasn't begun or is still being played.
+pub fn Game.finished_round(self, index: RoundIndex) -> read Round? {
+  claim if result is some(found) { found.turn is none }
+  claim if index > @lineup.round_index { result is none }
+  claim if index == @lineup.round_index and @round.turn is none {
+    result is some(found) and identical(found, @round)
+  }
+
+  if index == @lineup.round_index and @round.turn is none { return @round }
+  @earlier_rounds.get(index)
 }
 
 // Plays until it's the human's turn, or the round is over.

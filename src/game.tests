@@ -81,6 +81,18 @@ test "a seed deals the same hats however the game is played" (seed: u64) {
   }
 }
 
+test "each round is kept from the moment that it ends, and not before" (seed: u64, style: Style) {
+  var game = Game(seed), ended = List<Round>()
+  for current in 0..5 {
+    if current > 0 { game.next_round() }
+    for index in 0..5 { expect game.finished_round(index) == ended.get(index) }
+
+    game.finish_round(style)
+    ended.push(game.round)
+    for index in 0..5 { expect game.finished_round(index) == ended.get(index) }
+  }
+}
+
 test "wherever they stand, Basil is the quickest to swap, and Ada the slowest" {
   round_index = each(0..5)
   games = List.filled_by(200, seed => start_round(u64(seed), round_index, [0; seat_count]))
