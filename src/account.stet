@@ -1,18 +1,26 @@
 // The step-by-step account of who knew what, which can be read when a round is over.
 import ./clues { Exclusion }
-import ./game { Lineup }
+import ./game { Game, Lineup, RoundIndex }
 import ./hats { Seat }
 import ./hindsight { Insight }
 import ./knowledge { View }
 import ./round { Round, Step, hint_cost }
-import ./screen { listed, mention, row_text }
+import ./screen { listed, mention, row_text, supply_text }
 
-pub fn write(round: Round, lineup: Lineup) -> List<Text> {
+// Returns the account of any round that's over. The one that's being played has none yet, since it
+// would give away the deal.
+pub fn recall(game: Game, round_index: RoundIndex) -> Text? {
+  round = try game.finished_round(round_index)
+  title = "Who knew what in round {round_index + 1} ({supply_text(round.supply)})"
+  write(round, Lineup { round_index }, title).join("\n")
+}
+
+pub fn write(round: Round, lineup: Lineup, title: Str = "Who knew what") -> List<Text> {
   proved require round.turn is none
 
   var rows_open = round.supply.rows().size
   var lines: List<Text> = [
-    "--- Who knew what ---",
+    "--- {title} ---",
     "Rows run from back to front, and [ ] marks the mover's own hat.",
     "The deal was: {row_text(round.dealt_row())}.",
     "The supply allowed {arrangements(rows_open)}.",

@@ -1,17 +1,18 @@
 // Reads what the human types.
-import ./game { Lineup, Player }
+import ./game { Lineup, Player, RoundIndex }
 import ./hats { Color, Seat, Swap }
 import ./round { Move }
 
-pub type Command = move(Move) | hint | help | quit
+pub type Command = move(Move) | hint | recall(RoundIndex) | help | quit
 
 // What the human may ask for when a round is over.
-pub type BreakCommand = go_on | why | help | quit
+pub type BreakCommand = go_on | why | recall(RoundIndex) | help | quit
 
 pub table Mistake | message: Str {
   unknown         | "Type a color, pass, swap and two seats, hint, help or quit."
   bad_seats       | "A swap takes two seats from 1 to 5, or two players: swap 2 4, or swap me dev."
   same_seat       | "A swap takes two different seats."
+  bad_round       | "After why, give one round from 1 to 5, such as why 2."
 }
 
 pub fn parse(line: Str, lineup: Lineup) -> Command {
@@ -19,6 +20,8 @@ pub fn parse(line: Str, lineup: Lineup) -> Command {
   match lowered.words().list() {
     ["help"] | ["?"] => :help
     ["hint"] => :hint
+    ["why", word] => :recall(parse_round(word))
+    ["why", ..] => fail Mistake.bad_round
     ["quit"] => :quit
     ["pass"] => :move(:pass)
     ["swap", a, b] => :move(:swap(swap_of(parse_seat(a, lineup), parse_seat(b, lineup))))
@@ -28,14 +31,23 @@ pub fn parse(line: Str, lineup: Lineup) -> Command {
   }
 }
 
+// Returns none for a line that gets no answer but the prompt.
 pub fn parse_break(line: Str) -> BreakCommand? {
-  match line.trim().lower_ascii() {
-    "" => :go_on
-    "why" => :why
-    "help" | "?" => :help
-    "quit" => :quit
+  lowered = line.lower_ascii()
+  match lowered.words().list() {
+    [] => :go_on
+    ["why"] => :why
+    ["why", word] => :recall(parse_round(word))
+    ["why", ..] => fail Mistake.bad_round
+    ["help"] | ["?"] => :help
+    ["quit"] => :quit
     else => none
   }
+}
+
+fn parse_round(word: Str) -> RoundIndex {
+  number = word.parse_digits(10) else fail Mistake.bad_round
+  RoundIndex.of(number - 1) else fail Mistake.bad_round
 }
 
 fn parse_seat(word: Str, lineup: Lineup) -> Seat {

@@ -3,7 +3,7 @@ import cli
 import io
 import ./account
 import ./commands
-import ./game { Game }
+import ./game { Game, RoundIndex }
 import ./hint
 import ./screen
 
@@ -24,6 +24,14 @@ fn read_line(edit input: io.Reader) -> Text {
   line.utf8_lossy()
 }
 
+// `ending` follows an account, but not the line that says there's none.
+fn print_account(game: Game, index: RoundIndex, ending: Str = "") {
+  match account.recall(game, index) {
+    some(text) => print_paragraph("{text}{ending}")
+    none => Console.print(screen.no_account(index))
+  }
+}
+
 // Asks until the human makes a move that's allowed.
 fn take_turn(edit game: Game, edit input: io.Reader) {
   loop {
@@ -41,6 +49,7 @@ fn take_turn(edit game: Game, edit input: io.Reader) {
         cost = game.round.pay_for_hint()
         print_paragraph("{hint.write(game.round, game.lineup, cost)}\n")
       }
+      :recall(index) => print_account(game, index, ending: "\n")
       :move(move) => {
         game.round.play_human(move) catch refusal {
           Console.print(screen.refusal(refusal))
@@ -73,17 +82,24 @@ fn play_round(edit game: Game, edit input: io.Reader) {
 }
 
 // Offers the account of the round until the human moves on. Only a blank line does that, so that a
-// slip can't lose the account.
+// slip can't start the next round or end the game.
 fn take_break(game: Game, edit input: io.Reader) {
   proved require game.round.turn is none
 
   onward = if game.is_last_round() { "to finish" } else { "for the next round" }
   loop {
     print_paragraph("Type why to see who knew what, or press Enter {onward}.")
-    command = commands.parse_break(read_line(edit input)) else continue
+    line = read_line(edit input)
+    command = commands.parse_break(line) catch mistake {
+      Console.print(mistake.message)
+      continue
+    }
+
     match command {
+      none => {}
       :go_on => return
       :why => print_paragraph(account.write(game.round, game.lineup).join("\n"))
+      :recall(index) => print_account(game, index)
       :help => print_paragraph(screen.rules())
       :quit => fail Quit {}
     }

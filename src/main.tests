@@ -452,6 +452,109 @@ test "a hint costs a point in the score but not in the step, and none between ro
   })
 }
 
+const offer = "\nType why to see who knew what, or press Enter for the next round.\n"
+const turn_prompt = "Your turn: red, blue, swap SEAT SEAT or pass?\n"
+
+// Returns what the lines in `asked` add to a game, after those in `before`.
+fn answer(seed: Int, before: Str, asked: Str) -> Text {
+  earlier = run_command("--seed {seed}", input: before).stdout
+  outcome = run_command("--seed {seed}", input: "{before}{asked}\n")
+  expect outcome.exit_code == 0 and outcome.stderr == ""
+  added = outcome.stdout.strip_prefix(earlier.trim_suffix(goodbye)) else panic("the games differ")
+  added.trim_suffix(goodbye)
+}
+
+// Returns the lines below the heading that `why` alone prints, when `before` has ended a round.
+fn account_after(seed: Int, before: Str) -> Text {
+  printed = answer(seed, before, "why")
+  body = printed.strip_prefix("\n--- Who knew what ---\n") else panic("there's no account")
+  body.trim_suffix(offer).trim_suffix(last_offer)
+}
+
+const headings: List<Text> = [
+  "\n--- Who knew what in round 1 (3 red and 3 blue) ---\n",
+  "\n--- Who knew what in round 2 (4 red and 3 blue) ---\n",
+  "\n--- Who knew what in round 3 (4 red, 2 blue and 1 green) ---\n",
+  "\n--- Who knew what in round 4 (3 red, 2 blue and 1 green) ---\n",
+  "\n--- Who knew what in round 5 (2 red, 2 blue and 2 green) ---\n",
+]
+
+test "an earlier round's account can be read on my turn, with its seats and hints" with scenarios {
+  with_game(() => {
+    first = account_after(7, "red\n")
+    expect first.contains("The deal was: red blue red blue red.\n")
+    expect answer(7, "red\n\n", "why 1") == "{headings[0]}{first}\n{turn_prompt}"
+
+    moves = "pass\nhint\nswap 3 4\nhint\nblue\n"
+    hinted = account_after(2, moves)
+    expect hinted.count("You took a hint.") == 2
+    expect answer(2, "{moves}\n", "why 1") == "{headings[0]}{hinted}\n{turn_prompt}"
+    expect answer(2, "{moves}\nwhy 1\nblue\n", "why 2")
+      == "{headings[1]}{account_after(2, "{moves}\nblue\n")}{offer}"
+  })
+}
+
+test "accounts can be read between the hints and moves of a later round" with scenarios {
+  with_game(() => {
+    before = "blue\n\nblue\n\n"
+    prompt = "Your turn: red, blue, green, swap SEAT SEAT or pass?\n"
+    expect answer(23, before, "why 2")
+      == "{headings[1]}{account_after(23, "blue\n\nblue\n")}\n{prompt}"
+
+    swapped = "{before}why 2\nhint\nswap me 5\n"
+    no_swap = "Your turn: red, blue, green or pass?\n"
+    expect answer(23, swapped, "why 1") == "{headings[0]}{account_after(23, "blue\n")}\n{no_swap}"
+    expect answer(23, "{swapped}why 1\nhint\n", "why 4") == "Round 4 has no account yet.\n{no_swap}"
+    expect hints(23, "{swapped}why 1\nhint\n") == hints(23, "{before}hint\nswap me 5\nhint\n")
+  })
+}
+
+test "between rounds, why takes a number or stands alone" with scenarios {
+  with_game(() => {
+    expect answer(20, "red\n\nred\n", "why 1\nWHY 2\nwhy\nwhy 3")
+      == [
+        "{headings[0]}{account_after(20, "red\n")}{offer}",
+        "{headings[1]}{account_after(20, "red\n\nred\n")}{offer}",
+        "\n--- Who knew what ---\n{account_after(20, "red\n\nred\n")}{offer}",
+        "Round 3 has no account yet.\n{offer}",
+      ].join("")
+  })
+}
+
+test "after the verdict, any round's account can be read" with scenarios {
+  with_game(() => {
+    rounds = ["hint\nred\n", "blue\n", "hint\nswap me 2\nhint\nblue\n", "green\n", "why 4\nred\n"]
+    for index, heading in headings {
+      expect answer(2, rounds.join("\n"), "why {index + 1}")
+        == "{heading}{account_after(2, rounds[..=index].join("\n"))}{last_offer}"
+    }
+  })
+}
+
+test "why needs one round from 1 to 5" with scenarios {
+  with_game(() => {
+    advice = "After why, give one round from 1 to 5, such as why 2.\n"
+    expect answer(7, "", "why\nwhy 0\nwhy 6\nwhy two\nwhy 2 3") == "{advice}{turn_prompt}".repeat(5)
+    expect answer(7, "red\n", "why 6\nwhy 1 1") == "{advice}{offer}".repeat(2)
+    expect answer(7, "red\n\n".repeat(4) + "red\n", "why 6") == "{advice}{last_offer}"
+  })
+}
+
+test "a round that hasn't begun has no account" with scenarios {
+  with_game(() => {
+    expect answer(7, "", "why 2") == "Round 2 has no account yet.\n{turn_prompt}"
+    expect answer(7, "", "Why 5") == "Round 5 has no account yet.\n{turn_prompt}"
+    expect answer(7, "red\n", "why 2") == "Round 2 has no account yet.\n{offer}"
+  })
+}
+
+test "nor has the round that's being played, since it would show me my hat" with scenarios {
+  with_game(() => {
+    expect answer(7, "", "why 1") == "Round 1 has no account yet.\n{turn_prompt}"
+    expect answer(7, "red\n\n", "why 2") == "Round 2 has no account yet.\n{turn_prompt}"
+  })
+}
+
 test "a wrong option exits with 2" with scenarios {
   with_game(() => { expect run_command("--seed many").exit_code == 2 })
 }

@@ -113,6 +113,7 @@ fn Referee.objection(self, typed: [Str], supply: Str) -> Text? {
       named = try [seat_of(a), seat_of(b)].filter(seat => @hats[seat].is_named).min()
       "Hat {named + 1} has been named, so it stays where it is."
     }
+    ["why"] => "After why, give one round from 1 to 5, such as why 2."
     else => "Type a color, pass, swap and two seats, hint, help or quit."
   }
 }

@@ -1,6 +1,6 @@
 // The text that the human sees during play. No function's text ends with a newline.
 import unicode
-import ./game { Game, Lineup, Player, round_count }
+import ./game { Game, Lineup, Player, RoundIndex, round_count }
 import ./hats { Color, Row, Seat, Supply, seat_count, seats }
 import ./round { Lap, Refusal, Step, hint_cost, lap_count, points_by_lap, wrong_name_penalty }
 
@@ -18,6 +18,7 @@ pub fn rules() -> Text {
                          move. Names work too: swap me dev.
       hint               See what you can deduce, and what each swap may do. It
                          costs {hint_cost} point a round, but not your turn.
+      why 2              Read who knew what in round 2. It's free, at any prompt.
       help, quit         Read this again, or stop.
 
     Your rivals never guess and never forget. Each names their hat on the first turn
@@ -42,10 +43,13 @@ pub fn indented_table(rows: [List<Text>], alignments: [unicode.Align]) -> Text {
   unicode.format_table(rows, alignments).lines().map(line => "  {line}").join("\n")
 }
 
+pub fn supply_text(supply: Supply) -> Text {
+  listed(supply.colors().map(color => "{supply.count(color)} {color.name}"))
+}
+
 fn describe_supply(supply: Supply) -> Text {
-  counts = listed(supply.colors().map(color => "{supply.count(color)} {color.name}"))
   spare = Color.all.sum(color => supply.count(color)) - seat_count
-  "{counts}, of which {spare.with_noun("hat stays", "hats stay")} in the box"
+  "{supply_text(supply)}, of which {spare.with_noun("hat stays", "hats stay")} in the box"
 }
 
 pub fn round_heading(lineup: Lineup) -> Text {
@@ -128,6 +132,8 @@ pub fn refusal(reason: Refusal) -> Text {
     :not_in_supply(color) => "There are no {color.name} hats in this round."
   }
 }
+
+pub fn no_account(index: RoundIndex) -> Text { "Round {index + 1} has no account yet." }
 
 pub fn round_ending(row: Row) -> Text {
   "The round is over. From back to front, the hats are: {row_text(row)}."

@@ -60,6 +60,7 @@ expect rules().contains("lose 5.")
 expect rules().contains("""
     hint               See what you can deduce, and what each swap may do. It
                        costs 1 point a round, but not your turn.
+    why 2              Read who knew what in round 2. It's free, at any prompt.
     help, quit
   """)
 
