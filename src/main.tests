@@ -646,3 +646,59 @@ test "hints change no deal and no move" (seed: u64, session: Session) with scena
       == without_hints_or_scores(run_command("--seed {seed}", input: plain).stdout)
   })
 }
+
+// What a game that printed `plain` has to print if each of these rounds is asked for at every
+// prompt. `plain` has to hold each round's account once, as it was read when the round ended.
+fn with_accounts_read(plain: Str, asked: [Size]) -> Text {
+  accounts = plain.split_text("--- Who knew what ---\n")
+    .list()[1..]
+    .map(rest => rest.cut_text("\nType why").0)
+  expect accounts.size == 5
+
+  var expected = "", rounds_over = 0
+  for line in plain.lines() {
+    expected.add("{line}\n")
+    if line.starts_with("The round is over.") { rounds_over += 1 }
+    is_break = line.starts_with("Type why")
+    if not is_break and not line.starts_with("Your turn") { continue }
+    for index in asked {
+      if index < rounds_over {
+        expected.add("{headings[index]}{accounts[index]}\n")
+      } else {
+        expected.add("Round {index + 1} has no account yet.\n{if is_break { "\n" } else { "" }}")
+      }
+
+      expected.add("{line}\n")
+    }
+  }
+
+  expected
+}
+
+fn check_reading(seed: u64, session: Session, asked: [Size]) {
+  input = input_of(session)
+  requests = asked.map(index => "why {index + 1}\n").join("")
+  output =
+    run_command("--seed {seed}", input: input.lines().map(line => "{requests}{line}\n").join(""))
+  expect output.stdout
+    == with_accounts_read(run_command("--seed {seed}", input: input).stdout, asked)
+}
+
+test "an account reads as it did when its round ended, and reading it changes nothing" (
+  seed: u64,
+  session: Session,
+  index: RoundIndex,
+) with scenarios {
+  set_time_limit(120s)
+  with_game(() => check_reading(seed, session, [index]))
+}
+
+// A random session often runs out before the later rounds.
+test "nor does reading them all, in a game with hints and swaps in every round" with scenarios {
+  moves: [Typed; 4] = [:hint, :swap(1, 4), :hint, :name(:red)]
+  with_game(() => {
+    for seed in 0..3 {
+      check_reading(u64(seed), List.filled_by(40, at => moves[at % 4]), [4, 0, 3, 1, 2, 0])
+    }
+  })
+}

@@ -19,6 +19,12 @@ done
 test "$(grep -c '^--- Hint' out)" = 10000
 grep -q '^  You        4      4$' out
 
+# An account can be read any number of times, and each line of it fits the screen.
+rounds=$(printf 'red\n\nred\n\nred\n\nred\n\nred')
+{ echo "$rounds"; yes "$(seq -f 'why %g' 5)" | head -n 2000; } | "$PROGRAM" --seed 7 > out
+test "$(grep -c '^--- Who knew what in round' out)" = 2000
+test -z "$(awk 'length > 80' out)"
+
 # A huge line, and one that isn't UTF-8, are only slips.
 { head -c 10000000 /dev/zero | tr '\0' x; printf '\n\377\376\nred\n'; } | "$PROGRAM" --seed 7 > out
 test "$(grep -c '^Type a color' out)" = 2
