@@ -10,7 +10,21 @@ import ./screen { listed, mention, row_text, supply_text }
 // Returns the account of any round that's over. The one that's being played has none yet, since it
 // would give away the deal.
 pub fn recall(game: Game, round_index: RoundIndex) -> Text? {
-  round = try game.finished_round(round_index)
+  claim match game.finished_round(round_index) {
+    some(round) => result == write_numbered(round, round_index)
+    none => result is none
+  }
+
+  // Nobody peeks.
+  claim if round_index == game.lineup.round_index and game.round.turn is not none { result is none }
+
+  write_numbered(try game.finished_round(round_index), round_index)
+}
+
+// This isn't given the Game, so nothing that happens in a later round can show in it.
+fn write_numbered(round: Round, round_index: RoundIndex) -> Text {
+  proved require round.turn is none
+
   title = "Who knew what in round {round_index + 1} ({supply_text(round.supply)})"
   write(round, Lineup { round_index }, title).join("\n")
 }

@@ -65,6 +65,14 @@ fn take_turn(edit game: Game, edit input: io.Reader) {
 fn play_round(edit game: Game, edit input: io.Reader) {
   claim if succeeds { game.round.turn is none }
 
+  // Whatever is typed or played, the earlier rounds stay as they were.
+  claim game.lineup == old game.lineup
+  claim every index: RoundIndex {
+    if index < game.lineup.round_index {
+      identical(game.finished_round(index), (old game).finished_round(index))
+    }
+  }
+
   print_paragraph(screen.round_heading(game.lineup))
   print_paragraph(screen.board(game))
   print_paragraph(screen.lap_heading(0))
