@@ -19,6 +19,7 @@ from the back of the line (seat 1) to the front (seat 5).
 | `swap 2 4` or `swap me dev` | Have two unnamed hats trade heads, once a round. All hear which two, but nobody sees them move. |
 | `hint` | See what you can deduce, and what each swap may do. It costs 1 point a round, but not your turn. |
 | `why` | After a round, read who knew what at each step. |
+| `why 2` | At any prompt, read that account for round 2, or any other round that's over. It's free. |
 | `help`, `quit` | Read the rules, or stop. |
 
 Swap with someone ahead, and you get a hat that you've seen, while they may lose a deduction. But it
@@ -41,6 +42,9 @@ times and type `why`:
           Not blue, or Ada would have been certain at step 1,
             or Cleo would have been certain at step 4.
           So it had to be red.
+
+You can come back to an account later, by its round's number. The round that you're playing has none
+yet, since it would show you your hat.
 
 If you're stuck, ask for a hint. With seed 4, pass twice and type `hint`:
 
@@ -102,6 +106,11 @@ what has happened in the round, apart from the code that plays it.
   changes nothing else but the list of hints taken, which doesn't enter into the rules above for a
   rival's move. The next round's deal and haste don't depend on anyone's points.
 
+**Accounts by number**
+- A round has an account as soon as it's over, and none before that.
+- A round that's over is kept just as it ended, with its deal, steps and hints, through the play of
+  each later round and the start of the next. Its account is written from that and its number alone.
+
 ## What's only tested
 - That haste has nothing to do with the deal, by counting over many seeds. The proof about rivals
   takes haste as given. A test also plays every deal of a round side by side, and finds that the
@@ -118,6 +127,9 @@ what has happened in the round, apart from the code that plays it.
   Its row and reasons are compared with the account's.
 - That each hint is paid for and noted in the account, by the referee. Another test plays games with
   and without hints, and finds the same deals and moves.
+- That `why 2` prints the lines that `why` did when round 2 ended, with the same players and seats,
+  and that reading changes no deal, move or score. A test asks at every prompt of whole games, and
+  compares all that's printed with the same games without.
 - That a rival picks its best swap, against the same model.
 - Points, the seats and supplies of each round, seeds, commands and the wording on the screen.
 
