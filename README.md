@@ -61,15 +61,19 @@ with a turn to come. A chance is taken over the deals that fit all that you know
 once for every way of drawing it from the box.
 
 ## What's proved
-These hold for every supply, deal and sequence of moves. src/history.stet defines their terms from
-what has happened in the round, apart from the code that plays it.
+These hold for every supply, deal and sequence of moves. They're about what the game works out.
+That it reads your lines rightly, and prints the right words and numbers, is only tested.
+
+An arrangement of hats is *open* if nothing that has happened in public rules it out. Two deals
+*look the same to you* if the round has gone the same way in public, and they match at every hat
+that you've seen. src/history.stet defines the proofs' terms, separately from the code that plays.
 
 **Knowledge**
-- Apart from hats that were held up, a player has seen just those that have been ahead of them.
-- The open arrangements are just those that come from the supply, have each hat that was held up,
-  and would have made each computer player certain on just the turns when it named its hat.
-- A computer player names a color on its turn exactly when every open arrangement that matches the
-  hats it has seen gives it that color. It's never wrong.
+- A player has seen just the hats that have been ahead of them, and any that were held up.
+- An arrangement is open exactly when it comes from the supply, has each hat that was held up, and
+  would have made each rival certain on just the turns when it named its hat.
+- A rival names a color on its turn exactly when every open arrangement that matches the hats it has
+  seen gives it that color. It's never wrong.
 - The real arrangement is never ruled out, whatever you do.
 
 **Moves**
@@ -81,57 +85,62 @@ what has happened in the round, apart from the code that plays it.
   that, or for a color that isn't in the supply, and then nothing changes. Otherwise it's played.
 
 **Nobody peeks**
-- Whether a rival who isn't certain swaps, and which hats, is decided by the moves so far, what
-  everyone knows, and whether it's hasty in this round.
-- The board, the prompt and the news of each move are the same, whatever the hats are that you
-  haven't seen, so long as the round has gone the same way in public.
-- The list of open arrangements, which the rivals and the screen can read, is fixed by what has
-  happened in public. So neither its order nor a repeat in it can point to the real one.
-- Nothing asks a round for its deal or its final row until it's over.
+- A rival who isn't certain chooses its move from just what's public and its *haste*, which is a
+  random draw of whether it's willing to swap in the first lap. That this draw has nothing to do
+  with the deal is only tested.
+- Deals that look the same to you get the same board, prompt, news of each move and hint, word for
+  word. That nothing else on the screen gives a hat away is only tested.
+- The game's list of open arrangements depends only on what's public, so not even its order can
+  point a rival to the real one.
+- The deal and the final row, which the account and the end of a round show, are never fetched
+  before the round is over.
 
 **Reasons, in the account and in a hint**
-- Take each deal that fits what the mover had seen, and would give them the color that a reason
-  rules out. Each fails at an earlier step: the first at which a rival would have been certain and
-  wasn't, or couldn't have been and was. The steps that are found for the reason are all of those
-  and no others, each once, earliest first.
-- A color is found to be "accounted for" only when there's no such deal.
+- A reason such as "Not blue, or …" has to rule out each deal that fits the "seen" line above it and
+  would put blue on that player. In each of those deals, an earlier step would have gone otherwise:
+  a rival would have been certain and wasn't, or couldn't have been and was. The reason cites the
+  first such step for each deal, and no others. It cites each once, earliest first.
+- "Every blue hat was accounted for" is given only when there's no such deal.
+- That a reason is given for each color that needs one is only tested. So is the account's "had
+  seen" line, which its reasons start from.
 
 **Hints**
-- A hint is the same, word for word, whatever the hats are that you haven't seen, so long as the
-  round has gone the same way in public.
-- The colors that are found for a hint are just those that some open arrangement that matches the
-  hats you've seen gives you. Your real one is among them, and it's the only one exactly when you
-  can be certain. The row that's found has just the hats that you've seen or that were held up.
-- Paying for a hint takes 1 point from you the first time in a round, and none after that. It
-  changes nothing else but the list of hints taken, which doesn't enter into the rules above for a
-  rival's move. The next round's deal and haste don't depend on anyone's points.
+- A hint's "seen" line has just the hats that you've seen or that were held up.
+- A hint lists just the colors that you have in the open arrangements that match that line. Your
+  real color is among them, and it's the only one exactly when you can be certain. The percentages
+  and the table of moves are only tested.
+- Paying for a hint takes 1 from your points for the round the first time, and nothing after that.
+  It changes no hat, turn or knowledge, and the next round's deal and haste don't depend on anyone's
+  points. That each hint is paid for, and that your total includes the cost, is only tested.
 
 **Accounts by number**
 - A round has an account as soon as it's over, and none before that.
-- A round that's over is kept just as it ended, with its deal, steps and hints, through the play of
-  each later round and the start of the next. Its account is written from that and its number alone.
+- An earlier round's account reads as it did when that round ended. What's proved is that playing or
+  starting a later round leaves it just as it ended, with its deal, steps and hints, and that its
+  account is written from that and its number alone. That `why 2` then prints what `why` did, with
+  the same players and seats, is only tested.
 
 ## What's only tested
-- That haste has nothing to do with the deal, by counting over many seeds. The proof about rivals
-  takes haste as given. A test also plays every deal of a round side by side, and finds that the
-  rivals give away nothing but who was certain.
-- That the program prints nothing else during play, and that what it prints is right. A referee
-  reads whole games, and checks each board, step, final row, score table and verdict.
-- That the move that's played or refused is the one you typed. The referee reads your lines too.
-- That the account tells the truth. Each of its sentences about who knew what is compared with a
-  slow model of knowledge, on rounds of random moves. That covers what the proof about reasons
-  leaves out: the "had seen" line, which colors get a reason, and putting the steps into words.
-  Another test reads the printed reasons, and plays the round again with each deal that they rule
-  out.
-- A hint's chances, its table's rows and columns, and putting it into words, against the same model.
-  Its row and reasons are compared with the account's.
+Two checkers do much of this. The *referee* reads whole games as a player would, with the lines that
+were typed. The *model* is a second, slow way of working out who knows what.
+
+- That haste has nothing to do with the deal, by counting over many seeds. A test also plays every
+  deal of a round side by side, and finds that the rivals give away nothing but who was certain.
+- That the program prints nothing else during play, and that what it prints is right. The referee
+  checks each board, step, final row, score table and verdict.
+- That the move that's played or refused is the one you typed, by the referee.
+- That the account tells the truth. Each of its sentences about who knew what is compared with the
+  model, on rounds of random moves. Another test reads the printed reasons, and plays the round
+  again with each deal that they rule out.
+- A hint's percentages, table and wording, against the model. Its "seen" line and reasons are
+  compared with the account's.
 - That each hint is paid for and noted in the account, by the referee. Another test plays games with
   and without hints, and finds the same deals and moves.
-- That `why 2` prints the lines that `why` did when round 2 ended, with the same players and seats,
-  and that reading changes no deal, move or score. A test asks at every prompt of whole games, and
-  compares all that's printed with the same games without.
-- That a rival picks its best swap, against the same model.
+- That `why 2` prints what `why` did, and that reading an account changes no deal, move or score. A
+  test asks at every prompt of whole games, and compares all that's printed with the same games
+  without.
+- That a rival picks its best swap, against the model.
 - Points, the seats and supplies of each round, seeds, commands and the wording on the screen.
 
-It isn't proved that the program never panics. That a move is made or a hint taken in its turn, and
-that a round is over before the next begins, are checked at run time.
+It isn't proved that the program never crashes. That a move is made or a hint taken in its turn, and
+that a round is over before the next begins, are checked as the game runs.
