@@ -26,3 +26,31 @@ show them their hat. Should the message stay, or should `why 1` list just the pu
 - A `why` line of 100 MB, 50,000 hints and 50,000 accounts each took about 2 seconds or less.
 - Deals come up as often as drawing from the box would give, over 8,000 seeds for each round and
   200,000 more for round 5.
+
+## 2027-01-07, at d5c79af
+No bug was found. The review above played random games, so this one played every round there is.
+
+### For the owner to decide
+Nothing new. The question above, about `why N` for the round that's being played, still stands. No
+case in ticket.jsonl or turns.jsonl asks for that round, so they don't settle it.
+
+### What was tried
+- All 214,266 ways that a round can go, through the built program: each of the 265 deals, each
+  choice of which rivals are willing to swap in the first lap, and each sequence of your moves. Each
+  of your turns also took a hint, and tried every swap that has to be refused. Each account was read
+  by number as its round ended, and again after the verdict. Nothing crashed, and no line was wider
+  than 80 columns.
+- A new model predicted each board, step, hint, refusal and account of those rounds, and checked the
+  scores and verdicts. In it a player knows only what was said and the series of sights they've had,
+  so it also checks the game's idea of a hat that's been "seen". It took the wording and the rule
+  for a rival's choice of swap from the code. Every line matched, and the comparison did fail when
+  the model was made to forget. No hint rounds a chance to 0% or 100% unless it's exactly that.
+- A rival rates a swap by counting arrangements, though some are likelier than others. In each of
+  the 10,895 positions where a rival could swap, its choice is also the best by a hint's odds.
+- Whether one round gives away another. Over the million seeds that a new game can get, no deal or
+  willingness to swap was related to any other in its game, and no deal to those of the next seed.
+  2,000 new games got 1,998 different seeds, as chance would give.
+- On a terminal: a resize and a stop in mid-line, erased typing, Ctrl-C, Ctrl-D, a hang-up, and 200
+  lines pasted while it's non-blocking. A full or closed output ends the game with an error.
+- Near misses such as `why 01`, `why2`, `swap 2,4`, `swap basil 2` for one seat, tabs, no-break
+  spaces and wide digits, and odd options such as `--seed=7`, two seeds and a bare number.
