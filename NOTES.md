@@ -1,30 +1,25 @@
 # Notes
 
-## Open questions about the spec
-- What should `why 3` print while round 3 is being played? The ticket asks for "each step that has
-  been played in it", and refuses only a round that hasn't begun. But an account gives the deal and
-  what each player had seen, so it would show me my own hat, against rule 5. For now it says
-  "Round 3 has no account yet." until the round is over. It could instead list the public steps.
-
 ## Rules that must always hold
-1. A computer player names its hat only when every arrangement consistent with its knowledge agrees,
-   so it's never wrong.
-2. A computer player who is certain says so on its turn, so I can trust its silence.
-3. The real arrangement is never ruled out, even if I bluff or guess wrong.
-4. Swaps never change how many hats of each color there are.
-5. Nobody peeks: a player knows only the hats that have been ahead of them, and what happened in
-   public. The screen shows me no more than that until the round is over.
-6. The account of a round tells the truth about who knew what.
-7. Every reason in the account is true as it's written: in each deal that it has to rule out, one of
-   the steps that it cites would have gone otherwise.
-8. A reason cites no step that isn't the first to go otherwise in one of those deals.
-9. A hint never peeks: two deals that look the same to me so far get the same hint.
-10. A hint is true and complete: it names one color exactly when what I know settles it, and never
-    leaves out my real one.
-11. Hints change my points, and never a deal or anyone's move.
-12. An earlier round's account reads as it did when that round ended, with the same players, seats
-    and hints.
-13. Reading an account changes no deal, move or score.
+1. A computer player names its hat on its turn exactly when every arrangement consistent with its
+   knowledge agrees. So it's never wrong, and you can trust its silence.
+2. The real arrangement is never ruled out, even if you bluff or guess wrong.
+3. Swaps never change how many hats of each color there are.
+4. Nobody peeks: a player knows only the hats that have been ahead of them, and what happened in
+   public. The screen shows you no more than that until the round is over. So two deals that look
+   the same to you so far get the same hint, and the round that's being played has no account.
+5. The account of a round tells the truth about who knew what. Whenever it's read, it reads as it
+   did when that round ended, with the same players, seats and hints.
+6. Every reason is true as it's written, and cites just the steps that it rests on. "Not blue, or …"
+   has to rule out each deal from the supply that, after the swaps so far, fits the mover's "seen"
+   line and puts blue on the mover. For each of those, it cites the first step at which a rival
+   would have been certain and wasn't, or couldn't have been and was. Each step is cited once,
+   earliest first, on a line of its own. So a reason never cites a move of yours, and may cite one
+   rival twice.
+7. A hint is true and complete: it names one color exactly when what you know settles it, and never
+   leaves out your real one.
+8. Asking changes no deal and nobody's move. A hint changes only your points, and reading an account
+   changes nothing.
 
 ## Other rules that a player would notice
 - Everyone hears which two seats trade, and nobody sees the hats move.
@@ -38,11 +33,6 @@
 - A hat that's been held up stays on its head, and can't be swapped. A player who never names their
   hat scores 0, less the cost of any hint.
 - The board remembers for you. A hat that you saw before it moved onto or behind you is marked `seen`.
-- A reason such as "Not blue, or …" has to rule out each deal from the supply that, after the swaps
-  so far, fits the mover's "had seen" line and puts blue on the mover. Each of those fails at the
-  first step at which a rival would have been certain and wasn't, or couldn't have been and was.
-- The reason cites each such step once, earliest first, on a line of its own. So it never cites a
-  move of yours, and may cite one rival twice.
 - `hint`, on your turn, gives the account's "seen" row and reasons for that turn. Then it gives
   your color, or else the chance of each one that's possible, in the order red, blue, green.
 - A chance is taken over the deals that fit all that you know, and each counts once for every way of
@@ -57,8 +47,8 @@
 - A hint isn't a step, doesn't use your turn or your swap, and isn't heard by rivals. Between rounds
   it isn't understood. The account has one line at each step before which you took any.
 - `why` and a round's number, at any prompt, prints the account of a round that's over, under a
-  heading that gives the round and its supply. It's free, isn't a hint or a step, and is followed by
-  the same prompt, with no new board. Any other round from 1 to 5 "has no account yet".
+  heading that gives the round and its supply. The same prompt follows, with no new board. A round
+  that hasn't begun, or is being played, "has no account yet", and gets no list of public steps.
 - `why` followed by anything else, or alone on your turn, is told to give one round from 1 to 5.
   Alone after a round, it prints that round's account under a heading with no number.
 - After each round, the back player walks to the front. You stand in seats 3, 2, 1, 5 and 4.
