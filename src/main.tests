@@ -2,41 +2,33 @@
 import server/scenarios { run_command }
 import ./hats { Color, Seat }
 import ./referee
-
-fn with_game(scene: fn()) { scenarios.run(main, autostart: false, scene) }
-
-// Plays with seed 7, whose first deal is red, blue, red, blue, red. Returns what's printed.
-fn play(input: Str) -> Text {
-  outcome = run_command("--seed 7", input: input)
-  expect outcome.exit_code == 0 and outcome.stderr == ""
-  outcome.stdout
+import ./scenes/harness {
+  account_of_step, answer, goodbye, headings, hints, last_offer, offer, play, run, turn_prompt,
+  with_game,
 }
-
-const last_offer = "\nType why to see who knew what, or press Enter to finish.\n"
-const goodbye = "\nYou leave the game unfinished. Goodbye!\n"
 
 test "a whole game has five rounds and a verdict, and its seed repeats it" with scenarios {
   with_game(() => {
     input = "red\n\n".repeat(5)
-    output = play(input)
+    output = play(7, input)
     expect output.count("=== Round") == 5
     expect output.count("You name red.") == 5
     expect output.ends_with("\nIt's a tie between Ada and Cleo.\n{last_offer}")
-    expect output == play(input)
+    expect output == play(7, input)
   })
 }
 
 test "a game without a seed says which one repeats it" with scenarios {
   with_game(() => {
-    output = run_command("", input: "pass\n").stdout
+    output = run("", "pass\n")
     seed = output.lines()[0].trim_prefix("WHOSE HAT IS MINE  (seed ").trim_suffix(")")
-    expect run_command("--seed {seed}", input: "pass\n").stdout == output
+    expect run("--seed {seed}", "pass\n") == output
   })
 }
 
 test "a slip, or a call for help, costs neither the turn nor points" with scenarios {
   with_game(() => {
-    output = play("\nmauve\ngreen\nswap 2 4\nswap 9 1\nhelp\nred\n")
+    output = play(7, "\nmauve\ngreen\nswap 2 4\nswap 9 1\nhelp\nred\n")
     expect output.count("Type a color, pass") == 2
     expect output.contains("There are no green hats in this round.")
     expect output.contains("Hat 2 has been named, so it stays where it is.")
@@ -48,21 +40,21 @@ test "a slip, or a call for help, costs neither the turn nor points" with scenar
 
 test "help between rounds prints the rules, and doesn't go on" with scenarios {
   with_game(() => {
-    output = play("red\nhelp\n")
+    output = play(7, "red\nhelp\n")
     expect output.count("Five people stand in a line") == 2 and not output.contains("Round 2")
   })
 }
 
 test "a second swap is refused" with scenarios {
   with_game(() => {
-    expect play("swap me dev\nswap 1 3\n").contains("You've used your swap for this round.")
+    expect play(7, "swap me dev\nswap 1 3\n").contains("You've used your swap for this round.")
   })
 }
 
 test "quit, or the end of the input, stops the game on a turn or between rounds" with scenarios {
   with_game(() => {
     for input in ["", "quit\nred\n\n", "red\n", "red\nquit\nred\n"] {
-      output = play(input)
+      output = play(7, input)
       expect output.ends_with(goodbye) and not output.contains("Round 2")
     }
   })
@@ -71,22 +63,13 @@ test "quit, or the end of the input, stops the game on a turn or between rounds"
 test "each round's account is there for the asking, but not before the round is over"
     with scenarios {
   with_game(() => {
-    expect not play("why\n").contains("Who knew what")
+    expect not play(7, "why\n").contains("Who knew what")
 
-    output = play("red\nwhu\nwhy\n\n".repeat(4) + "red\nwhy\n")
+    output = play(7, "red\nwhu\nwhy\n\n".repeat(4) + "red\nwhy\n")
     expect output.count("--- Who knew what ---") == 5
     expect output.contains("The deal was: red blue red blue red.")
     expect output.ends_with(last_offer)
   })
-}
-
-// Returns what the account that `input` asks for says about one step, without its margin.
-fn account_of_step(number: Int, seed: Int, input: Str) -> Text {
-  outcome = run_command("--seed {seed}", input: "{input}\nwhy\nquit\n")
-  expect outcome.exit_code == 0 and outcome.stderr == ""
-  (_, some(account)) = outcome.stdout.cut_text("Who knew what") else panic("there's no account")
-  paragraph = account.split_text("\n\n").list()[number]
-  paragraph.lines()[1..].map(line => line.trim_prefix("      ")).join("\n")
 }
 
 test "a reason gives every step that it rests on" with scenarios {
@@ -165,18 +148,6 @@ test "a reason cites both silences and names, but never the human's moves" with 
           or Ada would have been certain at step 2.
         So it had to be green.
         """
-  })
-}
-
-// Returns each hint that `input` asks for. One has to stand between two prompts, with a blank line
-// on either side.
-fn hints(seed: Int, input: Str) -> List<Text> {
-  outcome = run_command("--seed {seed}", input: input)
-  expect outcome.exit_code == 0 and outcome.stderr == ""
-  outcome.stdout.split_text(" or pass?\n\n--- Hint").list()[1..].map(rest => {
-    (hint, some(after)) = rest.cut_text("\n\n") else panic("the hint doesn't end")
-    expect after.starts_with("Your turn: ")
-    "--- Hint{hint}"
   })
 }
 
@@ -439,7 +410,7 @@ test "the account notes each step that had any hints before it, and the first on
 test "a hint costs a point in the score but not in the step, and none between rounds"
     with scenarios {
   with_game(() => {
-    output = play("hint 2\nHINT\nred\nhint\nhelp\nquit\n")
+    output = play(7, "hint 2\nHINT\nred\nhint\nhelp\nquit\n")
     expect output.contains("Type a color, pass, swap and two seats, hint, help or quit.")
     expect output.contains("   3. You name red. Right! +5\n")
     expect output.contains("""
@@ -448,36 +419,16 @@ test "a hint costs a point in the score but not in the step, and none between ro
         Ada        0      0
       """)
 
-    expect play("red\nhint\n\nred\n") == play("red\nwhu\n\nred\n")
+    expect play(7, "red\nhint\n\nred\n") == play(7, "red\nwhu\n\nred\n")
   })
 }
 
-const offer = "\nType why to see who knew what, or press Enter for the next round.\n"
-const turn_prompt = "Your turn: red, blue, swap SEAT SEAT or pass?\n"
-
-// Returns what the lines in `asked` add to a game, after those in `before`.
-fn answer(seed: Int, before: Str, asked: Str) -> Text {
-  earlier = run_command("--seed {seed}", input: before).stdout
-  outcome = run_command("--seed {seed}", input: "{before}{asked}\n")
-  expect outcome.exit_code == 0 and outcome.stderr == ""
-  added = outcome.stdout.strip_prefix(earlier.trim_suffix(goodbye)) else panic("the games differ")
-  added.trim_suffix(goodbye)
-}
-
 // Returns the lines below the heading that `why` alone prints, when `before` has ended a round.
-fn account_after(seed: Int, before: Str) -> Text {
+fn account_after(seed: u64, before: Str) -> Text {
   printed = answer(seed, before, "why")
   body = printed.strip_prefix("\n--- Who knew what ---\n") else panic("there's no account")
   body.trim_suffix(offer).trim_suffix(last_offer)
 }
-
-const headings: List<Text> = [
-  "\n--- Who knew what in round 1 (3 red and 3 blue) ---\n",
-  "\n--- Who knew what in round 2 (4 red and 3 blue) ---\n",
-  "\n--- Who knew what in round 3 (4 red, 2 blue and 1 green) ---\n",
-  "\n--- Who knew what in round 4 (3 red, 2 blue and 1 green) ---\n",
-  "\n--- Who knew what in round 5 (2 red, 2 blue and 2 green) ---\n",
-]
 
 test "an earlier round's account can be read on my turn, with its seats and hints" with scenarios {
   with_game(() => {
@@ -563,7 +514,7 @@ test "a round ends with the hats as they now are, and the points for the round a
     with scenarios {
   with_game(() => {
     // The second deal is blue, blue, red, red, red, and the human stands second.
-    output = play("red\nwhy\n\nswap 2 5\nred\nwhy\n")
+    output = play(7, "red\nwhy\n\nswap 2 5\nred\nwhy\n")
     expect output.contains("The deal was: blue blue red red red.")
     expect output.contains("""
       The round is over. From back to front, the hats are: blue red red red blue.
@@ -599,7 +550,7 @@ fn input_of(session: Session) -> Text {
 
 fn play_refereed(seed: u64, session: Session) {
   input = input_of(session)
-  referee.check_game(input, run_command("--seed {seed}", input: input).stdout)
+  referee.check_game(input, play(seed, input))
 }
 
 test "a referee agrees with all that a game prints" (seed: u64, session: Session) with scenarios {
@@ -640,10 +591,9 @@ test "hints change no deal and no move" (seed: u64, session: Session) with scena
   with_game(() => {
     plain = input_of(session.filter(typed => typed != :hint))
     hinted = plain.lines().map(line => "hint\n{line}\n").join("")
-    output = run_command("--seed {seed}", input: hinted).stdout
+    output = play(seed, hinted)
     expect output.count("--- Hint (-1) ---") == 5
-    expect without_hints_or_scores(output)
-      == without_hints_or_scores(run_command("--seed {seed}", input: plain).stdout)
+    expect without_hints_or_scores(output) == without_hints_or_scores(play(seed, plain))
   })
 }
 
@@ -678,10 +628,8 @@ fn with_accounts_read(plain: Str, asked: [Size]) -> Text {
 fn check_reading(seed: u64, session: Session, asked: [Size]) {
   input = input_of(session)
   requests = asked.map(index => "why {index + 1}\n").join("")
-  output =
-    run_command("--seed {seed}", input: input.lines().map(line => "{requests}{line}\n").join(""))
-  expect output.stdout
-    == with_accounts_read(run_command("--seed {seed}", input: input).stdout, asked)
+  curious = input.lines().map(line => "{requests}{line}\n").join("")
+  expect play(seed, curious) == with_accounts_read(play(seed, input), asked)
 }
 
 test "an account reads as it did when its round ended, and reading it changes nothing" (
