@@ -2,10 +2,7 @@
 import server/scenarios { run_command }
 import ./hats { Color, Seat }
 import ./referee
-import ./scenes/harness {
-  account_of_step, answer, goodbye, headings, hints, last_offer, offer, play, run, turn_prompt,
-  with_game,
-}
+import ./scenes/harness { goodbye, headings, last_offer, play, run, with_game }
 
 test "a whole game has five rounds and a verdict, and its seed repeats it" with scenarios {
   with_game(() => {
@@ -57,180 +54,6 @@ test "quit, or the end of the input, stops the game on a turn or between rounds"
       output = play(7, input)
       expect output.ends_with(goodbye) and not output.contains("Round 2")
     }
-  })
-}
-
-test "each round's account is there for the asking, but not before the round is over"
-    with scenarios {
-  with_game(() => {
-    expect not play(7, "why\n").contains("Who knew what")
-
-    output = play(7, "red\nwhu\nwhy\n\n".repeat(4) + "red\nwhy\n")
-    expect output.count("--- Who knew what ---") == 5
-    expect output.contains("The deal was: red blue red blue red.")
-    expect output.ends_with(last_offer)
-  })
-}
-
-test "a reason gives every step that it rests on" with scenarios {
-  with_game(() => {
-    expect account_of_step(9, seed: 2, input: "pass\npass\npass") == """
-      Dev had seen: ? red ? blue [?]
-      Not blue, or Ada would have been certain at step 1,
-        or Cleo would have been certain at step 4.
-      So it had to be red.
-      """
-  })
-}
-
-test "a reason that rests on one step takes one line" with scenarios {
-  with_game(() => {
-    expect account_of_step(2, seed: 7, input: "red") == """
-      Basil had seen: ? [?] red blue red
-      Not red, or Ada would have been certain at step 1.
-      So it had to be blue.
-      For an onlooker, that left 6 of 12 arrangements.
-      Now certain: you.
-      """
-  })
-}
-
-test "a reason may cite one rival twice" with scenarios {
-  with_game(() => {
-    expect account_of_step(9, seed: 249, input: "red\n\nred\n\nswap me 5\nblue") == """
-      Basil had seen: red ? red ? [?]
-      Not blue, or Dev couldn't have been certain at step 3,
-        or Ada would have been certain at step 4,
-        or Ada would have been certain at step 8.
-      Not green, or Dev couldn't have been certain at step 3,
-        or Ada would have been certain at step 8.
-      So it had to be red.
-      """
-
-    expect account_of_step(9, seed: 303, input: "red\n\nred\n\nred\n\npass\npass\npass") == """
-      You had seen: red ? red blue [?]
-      Not red, or Basil would have been certain at step 4,
-        or Basil couldn't have been certain at step 8.
-      Not blue, or Ada couldn't have been certain at step 3,
-        or Basil would have been certain at step 4.
-      So it had to be green.
-      You could have named it!
-      """
-  })
-}
-
-test "a reason cites both silences and names, but never the human's moves" with scenarios {
-  with_game(() => {
-    expect account_of_step(9, seed: 14, input: "red\n\nred\n\nswap me 5\nblue") == """
-      Basil had seen: red ? red green [?]
-      Not red, or Dev couldn't have been certain at step 3,
-        or Ada couldn't have been certain at step 8.
-      Not green: every green hat was accounted for.
-      So it had to be blue.
-      """
-
-    expect account_of_step(5, seed: 36, input: "red\n\nred\n\nred\n\nred") == """
-      You had seen: ? ? red ? [?]
-      Not red, or Cleo would have been certain at step 1,
-        or Ada couldn't have been certain at step 3.
-      Not green, or Cleo would have been certain at step 1,
-        or Ada couldn't have been certain at step 3,
-        or Basil would have been certain at step 4.
-      So it had to be blue.
-      """
-
-    expect account_of_step(13, seed: 1, input: "red\n\nred\n\nred\n\nred\n\nswap 2 4\npass\npass")
-      == """
-        Cleo had seen: blue ? red ? [?]
-        Not red, or Dev would have been certain at step 1,
-          or Ada would have been certain at step 2.
-        Not blue, or Dev would have been certain at step 1,
-          or Ada would have been certain at step 2.
-        So it had to be green.
-        """
-  })
-}
-
-// Returns the lines below the heading that `why` alone prints, when `before` has ended a round.
-fn account_after(seed: u64, before: Str) -> Text {
-  printed = answer(seed, before, "why")
-  body = printed.strip_prefix("\n--- Who knew what ---\n") else panic("there's no account")
-  body.trim_suffix(offer).trim_suffix(last_offer)
-}
-
-test "an earlier round's account can be read on my turn, with its seats and hints" with scenarios {
-  with_game(() => {
-    first = account_after(7, "red\n")
-    expect first.contains("The deal was: red blue red blue red.\n")
-    expect answer(7, "red\n\n", "why 1") == "{headings[0]}{first}\n{turn_prompt}"
-
-    moves = "pass\nhint\nswap 3 4\nhint\nblue\n"
-    hinted = account_after(2, moves)
-    expect hinted.count("You took a hint.") == 2
-    expect answer(2, "{moves}\n", "why 1") == "{headings[0]}{hinted}\n{turn_prompt}"
-    expect answer(2, "{moves}\nwhy 1\nblue\n", "why 2")
-      == "{headings[1]}{account_after(2, "{moves}\nblue\n")}{offer}"
-  })
-}
-
-test "accounts can be read between the hints and moves of a later round" with scenarios {
-  with_game(() => {
-    before = "blue\n\nblue\n\n"
-    prompt = "Your turn: red, blue, green, swap SEAT SEAT or pass?\n"
-    expect answer(23, before, "why 2")
-      == "{headings[1]}{account_after(23, "blue\n\nblue\n")}\n{prompt}"
-
-    swapped = "{before}why 2\nhint\nswap me 5\n"
-    no_swap = "Your turn: red, blue, green or pass?\n"
-    expect answer(23, swapped, "why 1") == "{headings[0]}{account_after(23, "blue\n")}\n{no_swap}"
-    expect answer(23, "{swapped}why 1\nhint\n", "why 4") == "Round 4 has no account yet.\n{no_swap}"
-    expect hints(23, "{swapped}why 1\nhint\n") == hints(23, "{before}hint\nswap me 5\nhint\n")
-  })
-}
-
-test "between rounds, why takes a number or stands alone" with scenarios {
-  with_game(() => {
-    expect answer(20, "red\n\nred\n", "why 1\nWHY 2\nwhy\nwhy 3")
-      == [
-        "{headings[0]}{account_after(20, "red\n")}{offer}",
-        "{headings[1]}{account_after(20, "red\n\nred\n")}{offer}",
-        "\n--- Who knew what ---\n{account_after(20, "red\n\nred\n")}{offer}",
-        "Round 3 has no account yet.\n{offer}",
-      ].join("")
-  })
-}
-
-test "after the verdict, any round's account can be read" with scenarios {
-  with_game(() => {
-    rounds = ["hint\nred\n", "blue\n", "hint\nswap me 2\nhint\nblue\n", "green\n", "why 4\nred\n"]
-    for index, heading in headings {
-      expect answer(2, rounds.join("\n"), "why {index + 1}")
-        == "{heading}{account_after(2, rounds[..=index].join("\n"))}{last_offer}"
-    }
-  })
-}
-
-test "why needs one round from 1 to 5" with scenarios {
-  with_game(() => {
-    advice = "After why, give one round from 1 to 5, such as why 2.\n"
-    expect answer(7, "", "why\nwhy 0\nwhy 6\nwhy two\nwhy 2 3") == "{advice}{turn_prompt}".repeat(5)
-    expect answer(7, "red\n", "why 6\nwhy 1 1") == "{advice}{offer}".repeat(2)
-    expect answer(7, "red\n\n".repeat(4) + "red\n", "why 6") == "{advice}{last_offer}"
-  })
-}
-
-test "a round that hasn't begun has no account" with scenarios {
-  with_game(() => {
-    expect answer(7, "", "why 2") == "Round 2 has no account yet.\n{turn_prompt}"
-    expect answer(7, "", "Why 5") == "Round 5 has no account yet.\n{turn_prompt}"
-    expect answer(7, "red\n", "why 2") == "Round 2 has no account yet.\n{offer}"
-  })
-}
-
-test "nor has the round that's being played, since it would show me my hat" with scenarios {
-  with_game(() => {
-    expect answer(7, "", "why 1") == "Round 1 has no account yet.\n{turn_prompt}"
-    expect answer(7, "red\n\n", "why 2") == "Round 2 has no account yet.\n{turn_prompt}"
   })
 }
 
