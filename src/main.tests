@@ -1,8 +1,7 @@
-// These tests run the real main on a simulated machine.
+// The course of a game: its options, prompts, rounds and ending. scenes/ has the other tests that
+// run main, on hints, accounts and generated sessions.
 import server/scenarios { run_command }
-import ./hats { Color, Seat }
-import ./referee
-import ./scenes/harness { goodbye, headings, last_offer, play, run, with_game }
+import ./scenes/harness { goodbye, last_offer, play, run, with_game }
 
 test "a whole game has five rounds and a verdict, and its seed repeats it" with scenarios {
   with_game(() => {
@@ -15,12 +14,35 @@ test "a whole game has five rounds and a verdict, and its seed repeats it" with 
   })
 }
 
+test "a round ends with the hats as they now are, and the points for the round and in all"
+    with scenarios {
+  with_game(() => {
+    // The second deal is blue, blue, red, red, red, and the human stands second.
+    output = play(7, "red\nwhy\n\nswap 2 5\nred\nwhy\n")
+    expect output.contains("The deal was: blue blue red red red.")
+    expect output.contains("""
+      The round is over. From back to front, the hats are: blue red red red blue.
+
+        Score  Round  Total
+        Basil      3      8
+        You        3      8
+        Cleo       2      7
+        Dev        0      5
+        Ada        0      0
+      """)
+  })
+}
+
 test "a game without a seed says which one repeats it" with scenarios {
   with_game(() => {
     output = run("", "pass\n")
     seed = output.lines()[0].trim_prefix("WHOSE HAT IS MINE  (seed ").trim_suffix(")")
     expect run("--seed {seed}", "pass\n") == output
   })
+}
+
+test "a wrong option exits with 2" with scenarios {
+  with_game(() => { expect run_command("--seed many").exit_code == 2 })
 }
 
 test "a slip, or a call for help, costs neither the turn nor points" with scenarios {
@@ -53,151 +75,6 @@ test "quit, or the end of the input, stops the game on a turn or between rounds"
     for input in ["", "quit\nred\n\n", "red\n", "red\nquit\nred\n"] {
       output = play(7, input)
       expect output.ends_with(goodbye) and not output.contains("Round 2")
-    }
-  })
-}
-
-test "a wrong option exits with 2" with scenarios {
-  with_game(() => { expect run_command("--seed many").exit_code == 2 })
-}
-
-test "a round ends with the hats as they now are, and the points for the round and in all"
-    with scenarios {
-  with_game(() => {
-    // The second deal is blue, blue, red, red, red, and the human stands second.
-    output = play(7, "red\nwhy\n\nswap 2 5\nred\nwhy\n")
-    expect output.contains("The deal was: blue blue red red red.")
-    expect output.contains("""
-      The round is over. From back to front, the hats are: blue red red red blue.
-
-        Score  Round  Total
-        Basil      3      8
-        You        3      8
-        Cleo       2      7
-        Dev        0      5
-        Ada        0      0
-      """)
-  })
-}
-
-type Typed = pass | name(Color) | swap(Seat, Seat) | help | hint
-type Session = List<Typed> where it.size <= 40
-
-// Every line is followed by `why` and Enter, which on a turn are only slips. So however the game
-// goes, each account is read, and the passes at the end finish it.
-fn input_of(session: Session) -> Text {
-  lines = session.map(typed => {
-    match typed {
-      :pass => "pass"
-      :name(color) => "{color.name}"
-      :swap(a, b) => "swap {a + 1} {b + 1}"
-      :help => "help"
-      :hint => "hint"
-    }
-  })
-
-  (lines + List.filled(15, "pass")).map(line => "{line}\nwhy\n\n").join("")
-}
-
-fn play_refereed(seed: u64, session: Session) {
-  input = input_of(session)
-  referee.check_game(input, play(seed, input))
-}
-
-test "a referee agrees with all that a game prints" (seed: u64, session: Session) with scenarios {
-  with_game(() => play_refereed(seed, session))
-}
-
-// A random session often runs out before the later rounds, which are the only ones with green hats.
-test "each move that's typed is played or rightly refused, in every round" with scenarios {
-  var moves: List<Typed> = [:pass, :name(:red), :name(:blue), :name(:green)]
-  for a in 0..5 {
-    for b in 0..5 { moves.push(:swap(a, b)) }
-  }
-
-  moves.push(:hint)
-
-  with_game(() => {
-    for seed, move in moves {
-      play_refereed(u64(seed), List.filled_by(40, at => if at % 2 == 0 { move } else { :pass }))
-    }
-  })
-}
-
-// What's printed of a game, less its hints and all that counts points.
-fn without_hints_or_scores(output: Str) -> List<Text> {
-  output.split_text("\n\n")
-    .filter(paragraph => not paragraph.starts_with("--- Hint") and not paragraph.contains("Total"))
-    .flat_map(paragraph => paragraph.lines())
-    .filter(
-      line => not ["Your turn", "Type why", "took a hint", " win", "a tie"].any(
-        words => line.contains(words)
-      )
-    )
-    .map(line => "{line}")
-}
-
-test "hints change no deal and no move" (seed: u64, session: Session) with scenarios {
-  set_time_limit(120s)
-  with_game(() => {
-    plain = input_of(session.filter(typed => typed != :hint))
-    hinted = plain.lines().map(line => "hint\n{line}\n").join("")
-    output = play(seed, hinted)
-    expect output.count("--- Hint (-1) ---") == 5
-    expect without_hints_or_scores(output) == without_hints_or_scores(play(seed, plain))
-  })
-}
-
-// What a game that printed `plain` has to print if each of these rounds is asked for at every
-// prompt. `plain` has to hold each round's account once, as it was read when the round ended.
-fn with_accounts_read(plain: Str, asked: [Size]) -> Text {
-  accounts = plain.split_text("--- Who knew what ---\n")
-    .list()[1..]
-    .map(rest => rest.cut_text("\nType why").0)
-  expect accounts.size == 5
-
-  var expected = "", rounds_over = 0
-  for line in plain.lines() {
-    expected.add("{line}\n")
-    if line.starts_with("The round is over.") { rounds_over += 1 }
-    is_break = line.starts_with("Type why")
-    if not is_break and not line.starts_with("Your turn") { continue }
-    for index in asked {
-      if index < rounds_over {
-        expected.add("{headings[index]}{accounts[index]}\n")
-      } else {
-        expected.add("Round {index + 1} has no account yet.\n{if is_break { "\n" } else { "" }}")
-      }
-
-      expected.add("{line}\n")
-    }
-  }
-
-  expected
-}
-
-fn check_reading(seed: u64, session: Session, asked: [Size]) {
-  input = input_of(session)
-  requests = asked.map(index => "why {index + 1}\n").join("")
-  curious = input.lines().map(line => "{requests}{line}\n").join("")
-  expect play(seed, curious) == with_accounts_read(play(seed, input), asked)
-}
-
-test "an account reads as it did when its round ended, and reading it changes nothing" (
-  seed: u64,
-  session: Session,
-  index: RoundIndex,
-) with scenarios {
-  set_time_limit(120s)
-  with_game(() => check_reading(seed, session, [index]))
-}
-
-// A random session often runs out before the later rounds.
-test "nor does reading them all, in a game with hints and swaps in every round" with scenarios {
-  moves: [Typed; 4] = [:hint, :swap(1, 4), :hint, :name(:red)]
-  with_game(() => {
-    for seed in 0..3 {
-      check_reading(u64(seed), List.filled_by(40, at => moves[at % 4]), [4, 0, 3, 1, 2, 0])
     }
   })
 }
