@@ -34,12 +34,12 @@ test "why needs one real round" {
   expect parse_break("why {rest}") fails :bad_round
 }
 
-test "anything else is unknown" {
+test "a line that's no command is unknown" {
   line = each("", "name", "purple", "red blue", "pass 1", "hint 2", "name hint", "why2")
   expect parse(line, first) fails :unknown
 }
 
-test "no line makes it panic" (line: Text, lineup: Lineup) {
+test "no line makes a parser panic" (line: Text, lineup: Lineup) {
   _ = parse(line, lineup) catch _ {}
   _ = parse("swap 1 {line}", lineup) catch _ {}
   _ = parse("why {line}", lineup) catch _ {}

@@ -167,7 +167,11 @@ test "in each round, what the rivals do tells nothing but who was certain" {
   check_every_deal(7, each(0..5), [first, :pass, :name(:red)])
 }
 
-test "nor does it, whatever the human does" (seed: u64, round_index: RoundIndex, moves: [Move; 3]) {
+test "whatever the human does, what the rivals do tells nothing but who was certain" (
+  seed: u64,
+  round_index: RoundIndex,
+  moves: [Move; 3],
+) {
   set_time_limit(120s)
   check_every_deal(seed, round_index, moves)
 }
@@ -206,7 +210,7 @@ test "whether a rival is hasty has nothing to do with any hat" {
 }
 
 // Haste that rests on a pattern, such as two hats that match, needn't show in any one hat's color.
-test "nor with the deal as a whole" {
+test "whether a rival is hasty has nothing to do with the deal as a whole" {
   set_time_limit(120s)
   lineup = Lineup { round_index: each(0..5) }
   draws = List.filled_by(1000, seed => deal_and_haste(u64(seed), lineup.round_index))

@@ -23,7 +23,7 @@ test "nobody swaps on the round's last turn" {
   expect round.best_swap_at(Turn { lap: lap_count - 1, seat: 4 }) is none
 }
 
-test "the choice gives nothing away about the real row" {
+test "a rival's choice of swap gives nothing away about the real row" {
   (seat, lap) = (each(0..5), each(0..3))
   rows = supply.rows()
   choices = rows.map(row => Round(supply, row, human: 0).best_swap_at(Turn { lap, seat }))
@@ -72,7 +72,11 @@ test "in each lap, a rival picks the swap that the model rates highest" {
   for index in 1..round.steps.size { check_choice(round, index) }
 }
 
-test "and so it does at any step of any round" (seed: u64, human: Seat, at: Size) {
+test "at any step of any round, a rival picks the swap that the model rates highest" (
+  seed: u64,
+  human: Seat,
+  at: Size,
+) {
   set_time_limit(120s)
   round = random_round(seed, human)
   check_choice(round, at % round.steps.size)

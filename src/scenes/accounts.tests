@@ -90,7 +90,7 @@ test "a round that hasn't begun has no account" with scenarios {
   })
 }
 
-test "nor has the round that's being played, since it would show me my hat" with scenarios {
+test "the round that's being played has no account, since it would show me my hat" with scenarios {
   with_game(() => {
     expect answer(7, "", "why 1") == "Round 1 has no account yet.\n{turn_prompt}"
     expect answer(7, "red\n\n", "why 2") == "Round 2 has no account yet.\n{turn_prompt}"

@@ -98,7 +98,7 @@ test "a hint weighs each deal by its draws, and drops a player who has named the
   })
 }
 
-test "chances needn't add up to 100" with scenarios {
+test "a hint's chances needn't add up to 100" with scenarios {
   with_game(() => {
     input = "blue\n\nblue\n\nhint\nswap me 5\nhint\nquit\n"
     expect hints(23, input).join("\n\n") == """
@@ -158,7 +158,7 @@ test "a half is rounded up, and a hint's reason may cite several steps" with sce
   })
 }
 
-test "in the last lap, only those ahead of me have a column" with scenarios {
+test "in the last lap, only those ahead of me have a column in a hint" with scenarios {
   with_game(() => {
     input = "pass\npass\nhint\npass\nwhy\nquit\n"
     expect hints(4, input).join("\n\n") == """

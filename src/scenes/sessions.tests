@@ -119,7 +119,8 @@ test "an account reads as it did when its round ended, and reading it changes no
 }
 
 // A random session often runs out before the later rounds.
-test "nor does reading them all, in a game with hints and swaps in every round" with scenarios {
+test "reading every account changes nothing in a game with hints and swaps in every round"
+    with scenarios {
   moves: [Typed; 4] = [:hint, :swap(1, 4), :hint, :name(:red)]
   with_game(() => {
     for seed in 0..3 {
