@@ -96,3 +96,31 @@ test "the round that's being played has no account, since it would show me my ha
     expect answer(7, "red\n\n", "why 2") == "Round 2 has no account yet.\n{turn_prompt}"
   })
 }
+
+test "a round gets its account as it ends, and the next one then has none" with scenarios {
+  with_game(() => {
+    expect answer(7, "why 1\nred\n", "why 1") == "{headings[0]}{account_after(7, "red\n")}{offer}"
+    expect answer(7, "why 1\nred\nwhy 1\n\n", "why 2")
+      == "Round 2 has no account yet.\n{turn_prompt}"
+  })
+}
+
+test "an account tells of a hat that I knew at first sight, and got wrong after a hint"
+    with scenarios {
+  with_game(() => {
+    expect account_after(13, "red\n\nred\n\nhint\nblue\n").starts_with("""
+      Rows run from back to front, and [ ] marks the mover's own hat.
+      The deal was: red green blue blue red.
+      The supply allowed 70 arrangements.
+      Certain at first sight: you.
+
+         1. You name blue. Wrong, it's red! -5
+            You took a hint. -1
+            You had seen: [?] green blue blue red
+            Not blue: every blue hat was accounted for.
+            Not green: every green hat was accounted for.
+            So it had to be red.
+            For an onlooker, that left 38 of 70 arrangements.
+      """)
+  })
+}
