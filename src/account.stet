@@ -1,10 +1,9 @@
 // The step-by-step account of who knew what, which can be read when a round is over.
-import ./clues { Exclusion }
 import ./game { Game, Lineup, RoundIndex }
 import ./hats { Seat }
 import ./hindsight { Insight }
-import ./knowledge { View }
-import ./round { Round, Step, hint_cost }
+import ./reasons
+import ./round { Round, hint_cost }
 import ./screen { listed, mention, row_text, supply_text }
 
 // Returns the account of any round that's over. The one that's being played has none yet, since it
@@ -65,17 +64,18 @@ fn names(players: [Seat], lineup: Lineup) -> Text {
 
 // Says so if the human took any hints before the step at `index`.
 fn hint_note(index: Size, round: Round) -> List<Text> {
-  earlier_notes = round.hinted_steps.find(index) else return []
-  if earlier_notes == 0 { ["You took a hint. -{hint_cost}"] } else { ["You took a hint."] }
+  if not round.hinted_steps.has(index) { return [] }
+  is_first_hint = round.hinted_steps[0] == index
+  if is_first_hint { ["You took a hint. -{hint_cost}"] } else { ["You took a hint."] }
 }
 
 // What the mover knew as their turn began.
 fn reasoning(insight: Insight, round: Round, lineup: Lineup) -> List<Text> {
   mover = insight.step.turn.seat
   var lines: List<Text> = [
-    "{lineup.player(mover).title} had seen: {view_text(insight.view, mover)}",
+    "{lineup.player(mover).title} had seen: {reasons.view_text(insight.view, mover)}",
   ]
-  for exclusion in insight.exclusions { lines += explain(exclusion, round.steps, lineup) }
+  for exclusion in insight.exclusions { lines += reasons.explain(exclusion, round.steps, lineup) }
 
   colors = listed(insight.possible.map(color => "{color.name}"), "or")
   is_certain = insight.possible.size == 1
@@ -90,36 +90,6 @@ fn reasoning(insight: Insight, round: Round, lineup: Lineup) -> List<Text> {
 
   if is_certain and not is_named { lines.push("You could have named it!") }
   lines
-}
-
-pub fn view_text(view: View, mover: Seat) -> Text {
-  hats = List.filled_by(view.size, seat => {
-    hat = view[seat]?.name else "?"
-    if seat == mover { "[{hat}]" } else { "{hat}" }
-  })
-
-  hats.join(" ")
-}
-
-// Returns no lines for a remembered hat, which needs no reasoning color by color.
-pub fn explain(exclusion: Exclusion, steps: [Step], lineup: Lineup) -> List<Text> {
-  color = exclusion.color.name
-  match exclusion.clue {
-    :remembered => []
-    :counted => ["Not {color}: every {color} hat was accounted for."]
-    :steps(cited) => List.filled_by(cited.size, line => {
-      opening = if line == 0 { "Not {color}," } else { " " }
-      ending = if line == cited.size - 1 { "." } else { "," }
-      "{opening} or {otherwise(cited[line], steps, lineup)}{ending}"
-    })
-  }
-}
-
-// How the step at `index` would have gone with a deal that fails there.
-fn otherwise(index: Size, steps: [Step], lineup: Lineup) -> Text {
-  step = steps[index]
-  would = if step.event is :named(_, _) { "couldn't" } else { "would" }
-  "{lineup.player(step.turn.seat).title} {would} have been certain at step {index + 1}"
 }
 
 // What the move changed for everyone.

@@ -1,9 +1,9 @@
 // The text of a hint. It doesn't end with a newline.
 import unicode
-import ./account
 import ./foresight { Outlook }
 import ./game { Lineup }
 import ./hats { Seat }
+import ./reasons
 import ./round { Round, Step }
 import ./screen { indented_table, listed }
 
@@ -15,9 +15,9 @@ pub fn write(round: Round, lineup: Lineup, cost: Int) -> Text {
 fn put_in_words(outlook: Outlook, steps: [Step], me: Seat, lineup: Lineup, cost: Int) -> Text {
   var lines: List<Text> = [
     if cost > 0 { "--- Hint (-{cost}) ---" } else { "--- Hint ---" },
-    "You have seen: {account.view_text(outlook.view, me)}",
+    "You have seen: {reasons.view_text(outlook.view, me)}",
   ]
-  for exclusion in outlook.exclusions { lines += account.explain(exclusion, steps, lineup) }
+  for exclusion in outlook.exclusions { lines += reasons.explain(exclusion, steps, lineup) }
 
   lines.push(conclusion(outlook, me))
   can_swap = outlook.prospects.any(prospect => prospect.swap is not none)

@@ -1,3 +1,4 @@
+import ./account
 import ./game { Player }
 import ./hats { Color }
 import ./model { Model }
