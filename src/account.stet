@@ -6,30 +6,31 @@ import ./reasons
 import ./round { Round, hint_cost }
 import ./screen { listed, mention, row_text, supply_text }
 
+// A numbered heading gives the round's number and its supply.
+pub type Heading = plain | numbered
+
 // Returns the account of any round that's over. The one that's being played has none yet, since it
 // would give away the deal.
-pub fn recall(game: Game, round_index: RoundIndex) -> Text? {
+pub fn recall(game: Game, round_index: RoundIndex, heading: Heading) -> Text? {
   claim match game.finished_round(round_index) {
-    some(round) => result == write_numbered(round, round_index)
+    some(round) => result == write(round, Lineup { round_index }, heading)
     none => result is none
   }
 
   // Nobody peeks.
   claim if round_index == game.lineup.round_index and game.round.turn is not none { result is none }
 
-  write_numbered(try game.finished_round(round_index), round_index)
+  write(try game.finished_round(round_index), Lineup { round_index }, heading)
 }
 
 // This isn't given the Game, so nothing that happens in a later round can show in it.
-fn write_numbered(round: Round, round_index: RoundIndex) -> Text {
+fn write(round: Round, lineup: Lineup, heading: Heading) -> Text {
   proved require round.turn is none
 
-  title = "Who knew what in round {round_index + 1} ({supply_text(round.supply)})"
-  write(round, Lineup { round_index }, title).join("\n")
-}
-
-pub fn write(round: Round, lineup: Lineup, title: Str = "Who knew what") -> List<Text> {
-  proved require round.turn is none
+  title: Text = match heading {
+    :plain => "Who knew what"
+    :numbered => "Who knew what in round {lineup.round_index + 1} ({supply_text(round.supply)})"
+  }
 
   var rows_open = round.supply.rows().size
   var lines: List<Text> = [
@@ -53,7 +54,7 @@ pub fn write(round: Round, lineup: Lineup, title: Str = "Who knew what") -> List
     rows_open = insight.rows_left
   }
 
-  lines
+  lines.join("\n")
 }
 
 fn arrangements(count: Int) -> Text { count.with_noun("arrangement", "arrangements") }

@@ -18,7 +18,7 @@ test "the account of a silence, a missed chance, a spoiled deduction and a guess
   round.play_human(:name(:blue))
   round.play_computer(none)
 
-  expect write(round, lineup).join("\n") == """
+  expect write(round, lineup, :plain) == """
     --- Who knew what ---
     Rows run from back to front, and [ ] marks the mover's own hat.
     The deal was: red blue red red blue.
@@ -79,9 +79,14 @@ test "the account of a hat that's known at first sight" {
   round.play_human(:name(:blue))
   while round.turn is not none { round.play_computer(none) }
 
-  lines = write(round, Lineup { round_index: 2 })
+  lines = write(round, Lineup { round_index: 2 }, :plain).lines()
   expect lines.has("Certain at first sight: you.")
   expect lines.has("      Not red: every red hat was accounted for.")
+}
+
+// What the round's account says of each step.
+pub fn step_paragraphs(round: Round, standing: Lineup) -> List<Text> {
+  write(round, standing, :plain).split_text("\n\n").map(text => "{text}")[1..]
 }
 
 // Plays the round's moves again with another deal. Returns the number of the first step at which a
@@ -120,8 +125,7 @@ fn ends_as(dealt: Row, earlier: [Step], hats: [Str]) -> Bool {
 // Checks the printed reasons as a player would on paper, by trying each deal that they rule out.
 fn check_reasons(round: Round) {
   differences = Map.of(round.supply.rows(), dealt => (dealt, first_difference(round, dealt)))
-  paragraphs = write(round, lineup).join("\n").split_text("\n\n").map(text => "{text}")[1..]
-  for index, paragraph in paragraphs {
+  for index, paragraph in step_paragraphs(round, lineup) {
     (_, some(seen)) = paragraph.lines()[1].cut(':') else panic("nothing was seen")
     for color in Color.all {
       (_, some(rest)) = paragraph.cut_text("Not {color.name}") else continue
@@ -269,5 +273,5 @@ test "every sentence of an account is what the model would say" (seed: u64, stan
     expected += details.map(detail => "      {detail}")
   }
 
-  expect write(round, standing)[2..] == expected
+  expect write(round, standing, :plain).lines()[2..].map(line => "{line}") == expected
 }

@@ -3,10 +3,11 @@ import ./game { Lineup, Player, RoundIndex }
 import ./hats { Color, Seat, Swap }
 import ./round { Move }
 
-pub type Command = move(Move) | hint | recall(RoundIndex) | help | quit
+// What the human may ask for at any prompt. `why` has no round if it was typed alone.
+pub type Request = why(RoundIndex?) | help | quit
 
-// What the human may ask for when a round is over.
-pub type BreakCommand = go_on | why | recall(RoundIndex) | help | quit
+pub type TurnCommand = move(Move) | hint | request(Request)
+pub type BreakCommand = go_on | request(Request)
 
 pub table Mistake | message: Str {
   unknown         | "Type a color, pass, swap and two seats, hint, help or quit."
@@ -15,14 +16,13 @@ pub table Mistake | message: Str {
   bad_round       | "After why, give one round from 1 to 5, such as why 2."
 }
 
-pub fn parse(line: Str, lineup: Lineup) -> Command {
+pub fn parse_turn(line: Str, lineup: Lineup) -> TurnCommand {
   lowered = line.lower_ascii()
-  match lowered.words().list() {
-    ["help"] | ["?"] => :help
+  words = lowered.words().list()
+  match words {
+    ["why"] => fail Mistake.bad_round  // No round has just ended.
+    _ if parse_request(words) is some(request) => :request(request)
     ["hint"] => :hint
-    ["why", word] => :recall(parse_round(word))
-    ["why", ..] => fail Mistake.bad_round
-    ["quit"] => :quit
     ["pass"] => :move(:pass)
     ["swap", a, b] => :move(:swap(swap_of(parse_seat(a, lineup), parse_seat(b, lineup))))
     ["swap", ..] => fail Mistake.bad_seats
@@ -31,13 +31,17 @@ pub fn parse(line: Str, lineup: Lineup) -> Command {
   }
 }
 
-// Returns none for a line that gets no answer but the prompt.
+// Reads a line when a round is over. Returns none for one that gets no answer but the prompt.
 pub fn parse_break(line: Str) -> BreakCommand? {
   lowered = line.lower_ascii()
-  match lowered.words().list() {
-    [] => :go_on
-    ["why"] => :why
-    ["why", word] => :recall(parse_round(word))
+  words = lowered.words().list()
+  if words.is_empty() { :go_on } else { :request(try parse_request(words)) }
+}
+
+fn parse_request(words: [Str]) -> Request? {
+  match words {
+    ["why"] => :why(none)
+    ["why", word] => :why(parse_round(word))
     ["why", ..] => fail Mistake.bad_round
     ["help"] | ["?"] => :help
     ["quit"] => :quit

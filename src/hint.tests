@@ -11,7 +11,7 @@ test "a hint has the account's row and reasons, and the model's colors" (
   set_time_limit(120s)
   me = lineup.seat(Player.you)
   round = random_round(seed, me)
-  paragraphs = account.write(round, lineup).join("\n").split_text("\n\n").map(text => "{text}")[1..]
+  paragraphs = account.step_paragraphs(round, lineup)
   for index in human_turns(round) {
     told = paragraphs[index].lines()[1..].map(line => "{line.trim_prefix("      ")}")
     var expected: List<Text> = [told[0].replace("You had", "You have")]

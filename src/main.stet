@@ -1,8 +1,8 @@
 // Whose Hat Is Mine, a game of deduction for the terminal. Only this module reads and prints.
 import cli
 import io
-import ./account
-import ./commands
+import ./account { Heading }
+import ./commands { Request }
 import ./game { Game, RoundIndex }
 import ./hint
 import ./screen
@@ -17,6 +17,9 @@ Options is cli.Cli { seed as "--seed N" }
 // The human typed quit, or their input ended.
 type Quit {}
 
+// A paragraph is set off by blank lines, and a remark goes straight below what was typed.
+type Reply = paragraph(Text) | remark(Text)
+
 fn print_paragraph(text: Str) { Console.print("\n{text}") }
 
 fn read_line(edit input: io.Reader) -> Text {
@@ -24,11 +27,17 @@ fn read_line(edit input: io.Reader) -> Text {
   line.utf8_lossy()
 }
 
-// `ending` follows an account, but not the line that says there's none.
-fn print_account(game: Game, index: RoundIndex, ending: Str = "") {
-  match account.recall(game, index) {
-    some(text) => print_paragraph("{text}{ending}")
-    none => Console.print(screen.no_account(index))
+// Answers a request, in the same words at any prompt.
+fn reply_to(request: Request, game: Game) -> Reply {
+  match request {
+    :quit => fail Quit {}
+    :help => :paragraph(screen.rules())
+    :why(asked) => {
+      index = asked else game.lineup.round_index
+      heading: Heading = if asked is none { :plain } else { :numbered }
+      text = account.recall(game, index, heading) else return :remark(screen.no_account(index))
+      :paragraph(text)
+    }
   }
 }
 
@@ -37,19 +46,20 @@ fn take_turn(edit game: Game, edit input: io.Reader) {
   loop {
     Console.print(screen.prompt(game))
     line = read_line(edit input)
-    command = commands.parse(line, game.lineup) catch mistake {
+    command = commands.parse_turn(line, game.lineup) catch mistake {
       Console.print(mistake.message)
       continue
     }
 
     match command {
-      :quit => fail Quit {}
-      :help => print_paragraph("{screen.rules()}\n")
+      :request(request) => match reply_to(request, game) {
+        :paragraph(text) => print_paragraph("{text}\n")
+        :remark(text) => Console.print(text)
+      }
       :hint => {
         cost = game.round.pay_for_hint()
         print_paragraph("{hint.write(game.round, game.lineup, cost)}\n")
       }
-      :recall(index) => print_account(game, index, ending: "\n")
       :move(move) => {
         game.round.play_human(move) catch refusal {
           Console.print(screen.refusal(refusal))
@@ -106,10 +116,10 @@ fn take_break(game: Game, edit input: io.Reader) {
     match command {
       none => {}
       :go_on => return
-      :why => print_paragraph(account.write(game.round, game.lineup).join("\n"))
-      :recall(index) => print_account(game, index)
-      :help => print_paragraph(screen.rules())
-      :quit => fail Quit {}
+      :request(request) => match reply_to(request, game) {
+        :paragraph(text) => print_paragraph(text)  // This prompt brings its own blank line.
+        :remark(text) => Console.print(text)
+      }
     }
   }
 }
