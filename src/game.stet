@@ -41,32 +41,48 @@ pub fn Lineup.seat(self, player: Player) -> Seat {
   (Int(player) - @round_index).floor_mod(seat_count)
 }
 
-pub type Game {
-  pub readonly lineup: Lineup,
-  pub round: Round,
-  seed: u64,
-  is_hasty: [Bool; seat_count],       // By seat: who is willing to swap in this round's first lap.
-  earlier_points: [Int; seat_count],  // By player, from the rounds before this one.
-  earlier_rounds: Map<RoundIndex, Round> = Map(),
-}
-  claim every index, earlier in @earlier_rounds {
-    index < @lineup.round_index and earlier.turn is none
-  }
-
-pub fn Game.new(seed: u64) -> Game { start_round(seed, 0, [0; seat_count]) }
+// All that chance decides in a round. `round` has just been dealt.
+data Setup { round: Round, is_hasty: [Bool; seat_count] }
 
 // Each round has a generator of its own, so a seed deals the same hats however the game is played.
-fn start_round(seed: u64, round_index: RoundIndex, earlier_points: [Int; seat_count]) -> Game {
-  var rng = random.stream(seed, round_index)
-  lineup = Lineup { round_index }
-  supply = supplies[round_index]
+fn set_up(seed: u64, lineup: Lineup) -> Setup {
+  var rng = random.stream(seed, lineup.round_index)
+  supply = supplies[lineup.round_index]
   round = Round(supply, supply.deal(edit rng), human: lineup.seat(:you))
   var is_hasty = [false; seat_count]
   for seat in seats {
     if seat != round.human { is_hasty[seat] = rng.chance(lineup.player(seat).haste) }
   }
 
-  Game { lineup, round, seed, is_hasty, earlier_points }
+  Setup { round, is_hasty }
+}
+
+pub type Game {
+  pub readonly lineup: Lineup,
+  pub round: Round,
+  seed: u64,
+  is_hasty: [Bool; seat_count],  // By seat: who is willing to swap in this round's first lap.
+  earlier_rounds: List<Round>,   // As they ended, from the first.
+}
+  claim @earlier_rounds.size == @lineup.round_index
+  claim every earlier in @earlier_rounds { earlier.turn is none }
+
+pub fn Game.new(seed: u64) -> Game { start_round(seed, []) }
+
+// Starts the round that comes after `earlier_rounds`.
+fn start_round(seed: u64, take earlier_rounds: List<Round>) -> Game {
+  proved require earlier_rounds.size < round_count
+  proved require every earlier in earlier_rounds { earlier.turn is none }
+
+  // The tests of haste call set_up, so a game has to start with just what that returns.
+  claim identical(
+    Setup { round: result.round, is_hasty: result.is_hasty },
+    set_up(seed, result.lineup),
+  )
+
+  lineup = Lineup { round_index: earlier_rounds.size }
+  Setup { round, is_hasty } = set_up(seed, lineup)
+  Game { lineup, round, seed, is_hasty, earlier_rounds }
 }
 
 pub fn Game.is_last_round(self) -> Bool { @lineup.round_index == round_count - 1 }
@@ -74,24 +90,18 @@ pub fn Game.is_last_round(self) -> Bool { @lineup.round_index == round_count - 1
 pub fn Game.next_round(edit self) {
   require @round.turn is none, not @is_last_round()
 
-  // The next round doesn't depend on anyone's points, so a hint can't change a deal.
-  spec unscored = start_round(old @seed, old @lineup.round_index + 1, [0; seat_count])
-  claim identical(self, Game {
-    ..unscored,
-    earlier_points: @earlier_points,
-    earlier_rounds: @earlier_rounds,
-  })
+  // The next round depends on the seed and its number alone, so a hint can't change a deal.
+  claim @seed == old @seed and @lineup.round_index == old @lineup.round_index + 1
+  claim identical(Setup { round: @round, is_hasty: @is_hasty }, set_up(@seed, @lineup))
 
   // Each round that's over, including the one that has just ended, is kept as it was.
   claim every index: RoundIndex {
     identical(@finished_round(index), (old self).finished_round(index))
   }
 
-  var totals = [0; seat_count]
-  for player in Player.all { totals[Int(player)] = @total(player) }
-  var earlier_rounds = @earlier_rounds
-  earlier_rounds[@lineup.round_index] = @round
-  self = Game { ..start_round(@seed, @lineup.round_index + 1, totals), earlier_rounds }
+  var ended = replace(edit @earlier_rounds, [])
+  ended.push(@round)
+  self = start_round(@seed, ended)
 }
 
 // Returns the round as it ended, or none if it hasn't begun or is still being played.
@@ -149,7 +159,12 @@ spec fn is_as_planned(step: Step, earlier: [Step], is_hasty: [Bool; seat_count])
 pub fn Game.round_points(self, player: Player) -> Int { @round.points(@lineup.seat(player)) }
 
 pub fn Game.total(self, player: Player) -> Int {
-  @earlier_points[Int(player)] + @round_points(player)
+  var total = @round_points(player)
+  for round_index, earlier in @earlier_rounds {
+    total += earlier.points(Lineup { round_index }.seat(player))
+  }
+
+  total
 }
 
 // Returns everyone who has the highest total.

@@ -31,14 +31,20 @@ fn Game.finish_round(edit self, style: Style) {
   }
 }
 
-fn finished_game(seed: u64, style: Style) -> Game {
+// The game as this round begins.
+fn game_at_round(seed: u64, round_index: RoundIndex, style: Style) -> Game {
   var game = Game(seed)
-  game.finish_round(style)
-  while not game.is_last_round() {
-    game.next_round()
+  for _ in 0..round_index {
     game.finish_round(style)
+    game.next_round()
   }
 
+  game
+}
+
+fn finished_game(seed: u64, style: Style) -> Game {
+  var game = game_at_round(seed, round_count - 1, style)
+  game.finish_round(style)
   game
 }
 
@@ -94,10 +100,10 @@ test "each round is kept from the moment that it ends, and not before" (seed: u6
 }
 
 test "wherever they stand, Basil is the quickest to swap, and Ada the slowest" {
-  round_index = each(0..5)
-  games = List.filled_by(200, seed => start_round(u64(seed), round_index, [0; seat_count]))
+  lineup = Lineup { round_index: each(0..5) }
+  setups = List.filled_by(200, seed => set_up(u64(seed), lineup))
   rivals = [Player.ada, :basil, :cleo, :dev]
-  expect rivals.sorted_by(rival => games.count(game => game.is_hasty[game.lineup.seat(rival)]))
+  expect rivals.sorted_by(rival => setups.count(setup => setup.is_hasty[lineup.seat(rival)]))
     == [:ada, :dev, :cleo, :basil]
 }
 
@@ -133,7 +139,7 @@ fn World.catch_up(edit self, steps_before: Size) {
 // rows that are still open have to be just those in which the round has gone the same way. If a
 // rival's choice depended on a hidden hat, some of them would have gone another way.
 fn check_every_deal(seed: u64, round_index: RoundIndex, moves: [Move; 3]) {
-  start = start_round(seed, round_index, [0; seat_count])
+  start = game_at_round(seed, round_index, :guesser)
   var worlds = start.round.supply.rows().map(row => {
     World { game: Game { ..start, round: Round(start.round.supply, row, start.round.human) }, row }
   })
@@ -177,24 +183,21 @@ test "whatever the human does, what the rivals do tells nothing but who was cert
 }
 
 // Returns a round's deal, which can only be read once it's over, and who was hasty in it.
-fn deal_and_haste(seed: u64, round_index: RoundIndex) -> (Row, [Bool; seat_count]) {
-  var game = start_round(seed, round_index, [0; seat_count])
-  while game.round.turn is some(turn) {
-    if turn.seat == game.round.human {
-      game.round.play_human(:name(:red))
-    } else {
-      game.round.play_computer(none)
-    }
+fn deal_and_haste(seed: u64, lineup: Lineup) -> (Row, [Bool; seat_count]) {
+  var setup = set_up(seed, lineup)
+  edit round = setup.round
+  while round.turn is some(turn) {
+    if turn.seat == round.human { round.play_human(:name(:red)) } else { round.play_computer(none) }
   }
 
-  (game.round.dealt_row(), game.is_hasty)
+  (round.dealt_row(), setup.is_hasty)
 }
 
 // The proof about rivals takes their haste as given, so it can't see a peek here.
 test "whether a rival is hasty has nothing to do with any hat" {
   set_time_limit(120s)
   lineup = Lineup { round_index: each(0..5) }
-  draws = List.filled_by(600, seed => deal_and_haste(u64(seed), lineup.round_index))
+  draws = List.filled_by(600, seed => deal_and_haste(u64(seed), lineup))
   for seat in seats {
     for color in Color.all {
       matching = draws.filter(((dealt, _)) => dealt[seat] == color)
@@ -213,7 +216,7 @@ test "whether a rival is hasty has nothing to do with any hat" {
 test "whether a rival is hasty has nothing to do with the deal as a whole" {
   set_time_limit(120s)
   lineup = Lineup { round_index: each(0..5) }
-  draws = List.filled_by(1000, seed => deal_and_haste(u64(seed), lineup.round_index))
+  draws = List.filled_by(1000, seed => deal_and_haste(u64(seed), lineup))
   by_deal = draws.group_by(((dealt, _)) => dealt)
   for rival in [Player.ada, :basil, :cleo, :dev] {
     var chi_squared = 0.0
