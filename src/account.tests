@@ -1,7 +1,7 @@
 import ./game { Player }
 import ./hats { Color, Row, Supply, Swap, seats }
 import ./model { Model }
-import ./replays { random_round, replay }
+import ./replays { first_change_in_certainty, half_deaf_model, model_after, random_round }
 import ./round { Step }
 
 const lineup = Lineup { round_index: 0 }
@@ -89,29 +89,6 @@ pub fn step_paragraphs(round: Round, standing: Lineup) -> List<Text> {
   write(round, standing, :plain).split_text("\n\n").map(text => "{text}")[1..]
 }
 
-// Plays the round's moves again with another deal. Returns the number of the first step at which a
-// rival does something else, if there is one.
-fn first_difference(round: Round, dealt: Row) -> Int? {
-  var other = Round(round.supply, dealt, round.human)
-  for index, step in round.steps {
-    swap: Swap? = if step.event is :swapped(ordered) { ordered } else { none }
-    if step.turn.seat != round.human {
-      other.play_computer(swap)
-      if (other.steps[index].event is :named(_, _)) != (step.event is :named(_, _)) {
-        return index + 1
-      }
-    } else {
-      other.play_human(match step.event {
-        :named(said, _) => :name(said)
-        :swapped(ordered) => :swap(ordered)
-        :passed => :pass
-      })
-    }
-  }
-
-  none
-}
-
 // True if, after the swaps in `earlier`, the deal has each of these hats, where "?" may be any.
 fn ends_as(dealt: Row, earlier: [Step], hats: [Str]) -> Bool {
   var row = dealt
@@ -124,7 +101,8 @@ fn ends_as(dealt: Row, earlier: [Step], hats: [Str]) -> Bool {
 
 // Checks the printed reasons as a player would on paper, by trying each deal that they rule out.
 fn check_reasons(round: Round) {
-  differences = Map.of(round.supply.rows(), dealt => (dealt, first_difference(round, dealt)))
+  differences =
+    Map.of(round.supply.rows(), dealt => (dealt, first_change_in_certainty(round, dealt)))
   for index, paragraph in step_paragraphs(round, lineup) {
     (_, some(seen)) = paragraph.lines()[1].cut(':') else panic("nothing was seen")
     for color in Color.all {
@@ -178,14 +156,14 @@ fn Model.row_text(self) -> Text { @row().map(color => color.name).join(" ") }
 // step is cited if hearing it leaves fewer worlds that would give them that color.
 fn reason_against(color: Color, round: Round, index: Int, standing: Lineup) -> List<Text> {
   mover = round.steps[index].turn.seat
-  var worlds_left = replay(round, index, 0).count_wearing(mover, color)
+  var worlds_left = half_deaf_model(round, index, heard: 0).count_wearing(mover, color)
   if worlds_left == 0 {
     return ["Not {color.name}: every {color.name} hat was accounted for."]
   }
 
   var clauses = List<Text>()
   for heard in 1..=index {
-    worlds = replay(round, index, heard).count_wearing(mover, color)
+    worlds = half_deaf_model(round, index, heard).count_wearing(mover, color)
     if worlds == worlds_left { continue }
     worlds_left = worlds
 
@@ -204,7 +182,7 @@ fn reason_against(color: Color, round: Round, index: Int, standing: Lineup) -> L
 fn modeled_reasoning(round: Round, index: Int, standing: Lineup) -> List<Text> {
   mover = round.steps[index].turn.seat
   is_named = round.steps[index].event is :named(_, _)
-  before = replay(round, index, index)
+  before = model_after(round, index)
   seen = before.hats_seen(mover)
   var hats = seen.map(hat => "{hat?.name else "?"}")
   hats[mover] = "[{hats[mover]}]"
@@ -235,8 +213,8 @@ fn modeled_reasoning(round: Round, index: Int, standing: Lineup) -> List<Text> {
 }
 
 fn modeled_effects(round: Round, index: Int, standing: Lineup) -> List<Text> {
-  before = replay(round, index, index)
-  after = replay(round, index + 1, index + 1)
+  before = model_after(round, index)
+  after = model_after(round, index + 1)
   var lines = List<Text>()
   if round.steps[index].event is :swapped(_) { lines.push("The hats became: {after.row_text()}.") }
   if after.rows().size != before.rows().size {
@@ -260,7 +238,7 @@ fn modeled_effects(round: Round, index: Int, standing: Lineup) -> List<Text> {
 test "every sentence of an account is what the model would say" (seed: u64, standing: Lineup) {
   set_time_limit(120s)
   round = random_round(seed, standing.seat(Player.you))
-  start = replay(round, 0, 0)
+  start = model_after(round, 0)
   var expected: List<Text> = [
     "The deal was: {start.row_text()}.",
     "The supply allowed {start.rows().size} arrangements.",

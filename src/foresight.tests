@@ -1,5 +1,5 @@
 import ./hats { Seat }
-import ./replays { human_turns, random_round, replay, rewind }
+import ./replays { human_turns, model_after, random_round, round_after }
 
 expect percent(2, 3) == 67 and percent(1, 3) == 33
 expect percent(3, 8) == 38 and percent(1, 8) == 13 and percent(1, 200) == 1
@@ -15,9 +15,9 @@ test "my colors and their chances agree with the model" (seed: u64, human: Seat)
   set_time_limit(120s)
   round = random_round(seed, human)
   for index in human_turns(round) {
-    model = replay(round, index, index)
+    model = model_after(round, index)
     colors = Color.all.filter(color => model.colors(human).has(color))
-    expect outlook(rewind(round, index)).possible
+    expect outlook(round_after(round, index)).possible
       == colors.map(color => Chance { color, percent: model.chance_of_wearing(human, color) })
   }
 }

@@ -1,9 +1,9 @@
-import ./replays { random_round, replay, rewind }
+import ./replays { half_deaf_model, model_after, random_round, round_after }
 
 test "who knew what agrees with the model" (seed: u64, human: Seat) {
   set_time_limit(120s)
   round = random_round(seed, human)
-  start = replay(round, 0, 0)
+  start = model_after(round, 0)
   expect certain_at_start(round) == seats.filter(seat => start.colors(seat).size == 1)
 
   var playing = copy seats[..]
@@ -11,8 +11,8 @@ test "who knew what agrees with the model" (seed: u64, human: Seat) {
   expect found.map(insight => insight.step) == round.steps
   for index, insight in found {
     mover = insight.step.turn.seat
-    before = replay(round, index, index)
-    after = replay(round, index + 1, index + 1)
+    before = model_after(round, index)
+    after = model_after(round, index + 1)
     if insight.step.event is :named(_, _) { playing.retain(seat => seat != mover) }
 
     expect Set.of(insight.possible) == before.colors(mover)
@@ -34,13 +34,17 @@ test "each clue is what settles its color in the model" (seed: u64, human: Seat)
     for exclusion in insight.exclusions {
       color = exclusion.color
       match exclusion.clue {
-        :remembered => { expect replay(round, index, 0).colors(mover).size == 1 }
-        :counted => { expect not replay(round, index, 0).colors(mover).has(color) }
+        :remembered => {
+          expect half_deaf_model(round, index, heard: 0).colors(mover).size == 1
+        }
+        :counted => {
+          expect not half_deaf_model(round, index, heard: 0).colors(mover).has(color)
+        }
         :steps(cited) => {
           expect cited.all(at => round.steps[at].turn.seat != human)
           last = cited.last() else panic("no step is cited")
-          expect replay(round, index, last).colors(mover).has(color)
-          expect not replay(round, index, last + 1).colors(mover).has(color)
+          expect half_deaf_model(round, index, heard: last).colors(mover).has(color)
+          expect not half_deaf_model(round, index, heard: last + 1).colors(mover).has(color)
         }
       }
     }
@@ -51,6 +55,6 @@ test "a turn has the same reasons before it's played as afterward" (seed: u64, h
   set_time_limit(120s)
   round = random_round(seed, human)
   for index, insight in insights(round) {
-    expect find_exclusions(rewind(round, index), index, insight.view) == insight.exclusions
+    expect find_exclusions(round_after(round, index), index, insight.view) == insight.exclusions
   }
 }

@@ -2,7 +2,7 @@ import ./account
 import ./game { Player }
 import ./hats { Color }
 import ./model { Model }
-import ./replays { human_turns, random_round, replay, rerun, rewind }
+import ./replays { human_turns, model_after, random_round, round_after, round_with_deal }
 
 test "a hint has the account's row and reasons, and the model's colors" (
   seed: u64,
@@ -17,7 +17,7 @@ test "a hint has the account's row and reasons, and the model's colors" (
     var expected: List<Text> = [told[0].replace("You had", "You have")]
     expected += told.filter(line => line.starts_with("Not ") or line.starts_with("  or "))
 
-    model = replay(round, index, index)
+    model = model_after(round, index)
     worn = model.row()[me].name
     chances = Color.all
       .filter(color => model.colors(me).has(color))
@@ -30,7 +30,7 @@ test "a hint has the account's row and reasons, and the model's colors" (
       else => "That hat was in sight before a swap, so it's {worn}."
     })
 
-    hint = write(rewind(round, index), lineup, cost: 0)
+    hint = write(round_after(round, index), lineup, cost: 0)
     (about_my_hat, _) = hint.cut_text("\nChance")
     expect about_my_hat.lines()[1..].join("\n") == expected.join("\n")
   }
@@ -49,7 +49,7 @@ fn modeled_table(round: Round, index: Int, lineup: Lineup) -> List<Text> {
   is_spent = earlier.any(step => step.turn.seat == me and step.event is :swapped(_))
   if is_spent or unnamed.size < 2 or players.is_empty() { return [] }
 
-  now = replay(round, index, index)
+  now = model_after(round, index)
   var moves: List<(Text, Model)> = [("pass", now)]
   for at, a in unnamed {
     for b in unnamed[at + 1..] {
@@ -75,7 +75,7 @@ test "a hint's table has the model's moves, players and chances" (seed: u64, lin
   set_time_limit(120s)
   round = random_round(seed, lineup.seat(Player.you))
   for index in human_turns(round) {
-    lines = write(rewind(round, index), lineup, cost: 0)
+    lines = write(round_after(round, index), lineup, cost: 0)
       .lines()
       .map(line => line.words().list().join(" "))
     start = lines.find_where(line => line.starts_with("Chance")) else lines.size
@@ -88,10 +88,10 @@ test "every deal that has looked the same to me gets the same hint" (seed: u64, 
   me = lineup.seat(Player.you)
   round = random_round(seed, me)
   for index in human_turns(round) {
-    real = rewind(round, index)
+    real = round_after(round, index)
     hint = write(real, lineup, cost: 0)
     for dealt in round.supply.rows() {
-      other = rerun(round, dealt, index) else continue
+      other = round_with_deal(round, dealt, index) else continue
       if other.human_view() == real.human_view() { expect write(other, lineup, cost: 0) == hint }
     }
   }

@@ -1,8 +1,9 @@
-// Rounds of random moves, and the model's picture of them, for the tests of the account.
+// Rounds of random moves, for the tests of accounts, hints and tactics. Each can be played again up
+// to any step, by the program or by the model.
 import random
 import ./hats { Row, Seat, Supply, Swap }
 import ./model { Model }
-import ./round { Round }
+import ./round { Round, Step }
 
 // Plays a round in which everyone swaps at random, and the human guesses too.
 pub fn random_round(seed: u64, human: Seat) -> Round {
@@ -27,19 +28,23 @@ pub fn random_round(seed: u64, human: Seat) -> Round {
   round
 }
 
-// Plays the round's first `played` moves again, with this deal. A rival who is certain names its
-// hat instead, and then the rest may not be playable, so this is none if any step goes otherwise.
-pub fn rerun(round: Round, dealt: Row, played: Int) -> Round? {
+// Makes the move that was made in another round's step. A rival names its hat just if it's certain
+// in this round, so the step may go otherwise, and then the later ones may not be playable.
+fn Round.repeat_move(edit self, step: Step) {
+  match (step.turn.seat == @human, step.event) {
+    (true, :named(said, _)) => @play_human(:name(said))
+    (true, :swapped(swap)) => @play_human(:swap(swap))
+    (true, :passed) => @play_human(:pass)
+    (false, :swapped(swap)) => @play_computer(swap)
+    (false, _) => @play_computer(none)
+  }
+}
+
+// The round after `played` steps with another deal, or none if anything public would have differed.
+pub fn round_with_deal(round: Round, dealt: Row, played: Int) -> Round? {
   var other = Round(round.supply, dealt, round.human)
   for index, step in round.steps[..played] {
-    match (step.turn.seat == round.human, step.event) {
-      (true, :named(said, _)) => other.play_human(:name(said))
-      (true, :swapped(swap)) => other.play_human(:swap(swap))
-      (true, :passed) => other.play_human(:pass)
-      (false, :swapped(swap)) => other.play_computer(swap)
-      (false, _) => other.play_computer(none)
-    }
-
+    other.repeat_move(step)
     if other.steps[index].event != step.event { return none }
   }
 
@@ -47,8 +52,22 @@ pub fn rerun(round: Round, dealt: Row, played: Int) -> Round? {
 }
 
 // The finished round as it stood after `played` steps.
-pub fn rewind(round: Round, played: Int) -> Round {
-  rerun(round, round.dealt_row(), played) else panic("the same deal went another way")
+pub fn round_after(round: Round, played: Int) -> Round {
+  round_with_deal(round, round.dealt_row(), played) else panic("the same deal went another way")
+}
+
+// The number of the first step at which, with another deal, a rival would have been certain and
+// wasn't, or the reverse. As in a reason, it doesn't matter here which colors are held up.
+pub fn first_change_in_certainty(round: Round, dealt: Row) -> Int? {
+  var other = Round(round.supply, dealt, round.human)
+  for index, step in round.steps {
+    other.repeat_move(step)
+    if (other.steps[index].event is :named(_, _)) != (step.event is :named(_, _)) {
+      return index + 1
+    }
+  }
+
+  none
 }
 
 // The indexes of the human's steps.
@@ -58,8 +77,14 @@ pub fn human_turns(round: Round) -> List<Int> {
     .filter(index => { round.steps[index].turn.seat == round.human })
 }
 
-// The model after `played` steps. It's deaf to what computers let on after the first `heard`.
-pub fn replay(round: Round, played: Int, heard: Int) -> Model {
+// The model of the finished round as it stood after `played` steps.
+pub fn model_after(round: Round, played: Int) -> Model {
+  half_deaf_model(round, played, heard: played)
+}
+
+// The same, but it only hears whether a rival was certain in the first `heard` steps. It still
+// follows every swap and sees every hat that's held up, so it shows which steps a deduction needs.
+pub fn half_deaf_model(round: Round, played: Int, heard: Int) -> Model {
   var model = Model(round.supply, round.dealt_row())
   for index, step in round.steps[..played] {
     if index < heard and step.turn.seat != round.human { model.computer_speaks(step.turn.seat) }

@@ -1,6 +1,6 @@
 import ./hats { Row, Supply }
 import ./model { Model }
-import ./replays { random_round, replay }
+import ./replays { model_after, random_round }
 import ./round { Round, lap_count }
 
 const supply = Supply { red: 3, blue: 3 }
@@ -48,7 +48,7 @@ fn check_choice(round: Round, index: Size) {
   earlier = round.steps[..index]
   named = earlier.filter(step => step.event is :named(_, _)).map(step => step.turn.seat)
   is_spent = earlier.any(step => step.turn.seat == turn.seat and step.event is :swapped(_))
-  var model = replay(round, index, index)
+  var model = model_after(round, index)
   model.suppose_unsure(turn.seat)
 
   // Not swapping comes first, so that it wins a tie.
