@@ -3,7 +3,7 @@ import random
 import ./hats { Seat, Supply, Swap, seat_count, seats }
 import ./history { position }
 import ./knowledge { Knowledge }
-import ./round { Round, Step, Turn }
+import ./round { Round, Step, Turn, most_turns }
 import ./tactics
 
 // `haste` is the chance that a computer player is willing to spend its swap in the first lap.
@@ -130,7 +130,7 @@ pub fn Game.play_computers(edit self) {
   }
 
   while @round.turn is some(turn) and turn.seat != @round.human {
-    decreases 15 - position(@round.turn)
+    decreases most_turns - position(@round.turn)
 
     @round.play_computer(planned_swap(@round.knowledge, @round.steps, turn, @is_hasty))
   }

@@ -2,7 +2,7 @@
 import ./clues { Exclusion, find_exclusions, is_right_clue }
 import ./hats { Color, Row, Seat, seats }
 import ./knowledge { Knowledge, View }
-import ./round { Round, Step, moved_by, with_shown_hats }
+import ./round { Round, Step, shown_in, with_shown_hats }
 
 // One step, with all that was hidden when it was played.
 pub data Insight {
@@ -35,20 +35,20 @@ pub fn insights(round: Round) -> List<Insight> {
     }
   }
 
-  var found = List<Insight>(), row = round.dealt_row(), named = Set<Seat>()
+  var found = List<Insight>()
   for index, step in round.steps {
     mover = step.turn.seat
     before = step.known_before
     after = round.knowledge_at(index + 1)
-    row_after = step.applied_to(row)
+    row_before = round.row_at(index)
+    row_after = step.applied_to(row_before)
 
-    view = movers_view(round, index)
+    view = movers_view(round, index, row_before)
     possible = round.supply.colors().filter(color => before.could_wear(mover, view, color))
     exclusions = find_exclusions(round, index, view)
 
-    if step.event is :named(_, _) { named.add(mover) }
-    playing = seats.filter(seat => not named.has(seat))
-    were_certain = playing.filter(seat => before.certainty(seat, row) is not none)
+    playing = seats.filter(seat => shown_in(round.steps[..=index], seat) is none)
+    were_certain = playing.filter(seat => before.certainty(seat, row_before) is not none)
     are_certain = playing.filter(seat => after.certainty(seat, row_after) is not none)
     found.push(Insight {
       step,
@@ -60,22 +60,19 @@ pub fn insights(round: Round) -> List<Insight> {
       enlightened: are_certain.filter(seat => not were_certain.has(seat)),
       spoiled: were_certain.filter(seat => not are_certain.has(seat)),
     })
-
-    row = row_after
   }
 
   found
 }
 
-// Returns the hats that the mover at step `index` had seen, or that had been held up.
-fn movers_view(round: Round, index: Size) -> View {
+// Returns the hats that the mover at step `index` had seen, or that had been held up. `row` is
+// where the hats then were.
+fn movers_view(round: Round, index: Size, row: Row) -> View {
   proved require round.turn is none, index < round.steps.size
   claim every step in round.steps[..index] {
     if step.event is :named(_, worn) { result[step.turn.seat] == worn }
   }
 
   step = round.steps[index]
-  earlier = round.steps[..index]
-  view = step.known_before.view(step.turn.seat, moved_by(earlier, round.dealt_row()))
-  with_shown_hats(view, earlier)
+  with_shown_hats(step.known_before.view(step.turn.seat, row), round.steps[..index])
 }

@@ -43,8 +43,9 @@ fn reply_to(request: Request, game: Game) -> Reply {
 
 // Asks until the human makes a move that's allowed.
 fn take_turn(edit game: Game, edit input: io.Reader) {
+  prompt = screen.prompt(game)  // Only a move can change it.
   loop {
-    Console.print(screen.prompt(game))
+    Console.print(prompt)
     line = read_line(edit input)
     command = commands.parse_turn(line, game.lineup) catch mistake {
       Console.print(mistake.message)

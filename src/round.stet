@@ -9,6 +9,7 @@ import ./knowledge { Knowledge, View }
 
 // In each lap, everyone who hasn't named their hat has a turn, from the back to the front.
 pub const lap_count = 3
+pub const most_turns = lap_count * seat_count
 
 pub type Lap = Int where 0 <= it < lap_count
 
@@ -151,12 +152,20 @@ pub fn Round.knowledge_at(self, index: Size) -> read Knowledge {
   @steps.get(index)?.known_before else @knowledge
 }
 
-// No caller can ask for the deal, or for the final row, until the round is over.
+// No caller can ask where the hats were, at any time, until the round is over.
 pub fn Round.dealt_row(self) -> Row {
   require @turn is none
   proved require @turn is none
 
   @dealt
+}
+
+// Where the hats were as the turn of step `index` began.
+pub fn Round.row_at(self, index: Size) -> Row {
+  require @turn is none
+  proved require @turn is none, index <= @steps.size
+
+  moved_by(@steps[..index], @dealt)
 }
 
 pub fn Round.final_row(self) -> Row {
@@ -255,6 +264,8 @@ pub fn allowed_swaps(steps: [Step], player: Seat) -> List<Swap> {
 
   swaps
 }
+
+pub fn Round.can_swap(self, player: Seat) -> Bool { not allowed_swaps(@steps, player).is_empty() }
 
 // Lists the players who haven't named their hat and have a turn to come after this one.
 pub fn contenders_after(steps: [Step], turn: Turn) -> List<Seat> {
@@ -452,7 +463,7 @@ proof fn sifted_twice(rows: [Row], first: [Row], second: [Row]) {
 fn turn_after(last: Turn, steps: [Step]) -> Turn? {
   claim if steps.last()?.turn == last { is_next_turn(steps, result) }
 
-  for at in last.lap * seat_count + last.seat + 1..lap_count * seat_count {
+  for at in last.lap * seat_count + last.seat + 1..most_turns {
     turn = Turn { lap: at / seat_count, seat: at % seat_count }
     if shown_in(steps, turn.seat) is none { return turn }
   }

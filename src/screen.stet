@@ -92,7 +92,7 @@ pub fn news(game: Game, steps_told: Size) -> List<Text> {
   for index in steps_told..steps.size {
     step = steps[index]
     lines.push(narrate(index + 1, step, game.lineup))
-    next_turn = steps.get(index + 1)?.turn else game.round.turn
+    next_turn = game.round.turn_at(index + 1)
     if next_turn is some(next) and next.lap != step.turn.lap { lines.push(lap_heading(next.lap)) }
   }
 
@@ -119,9 +119,7 @@ pub fn narrate(number: Int, step: Step, lineup: Lineup) -> Text {
 
 pub fn prompt(game: Game) -> Text {
   colors = game.round.supply.colors().map(color => color.name).join(", ")
-  unnamed = seats.count(seat => game.round.shown_hat(seat) is none)
-  can_swap = unnamed >= 2 and not game.round.has_swapped(game.round.human)
-  swap = if can_swap { ", swap SEAT SEAT" } else { "" }
+  swap = if game.round.can_swap(game.round.human) { ", swap SEAT SEAT" } else { "" }
   "Your turn: {colors}{swap} or pass?"
 }
 
