@@ -1,5 +1,7 @@
 // The rules of one round. The real row is private to this module: until the round is over, the
 // screen can ask only for the human's view of it.
+part round_proofs
+
 import ./hats { Color, Row, Seat, Supply, Swap, count_worn, seat_count, seats }
 import ./history {
   across, has_named, has_seen, has_shown_hats, is_certain, is_next_turn, is_possible, may_swap,
@@ -135,9 +137,6 @@ pub fn Round.human_view(self) -> View {
 
   @knowledge.view(@human, @row)
 }
-
-// For claims alone. No code can call this.
-pub spec fn Round.real_row(self) -> Row { @row }
 
 // The turn on which step `index` was played. Past the last step, it's the one that's open now.
 pub fn Round.turn_at(self, index: Size) -> Turn? {
@@ -319,12 +318,7 @@ pub fn Round.play_computer(edit self, swap: Swap?) {
   }
 
   seat = @current_turn().seat
-  prove every row: Row {
-    @knowledge.settles(seat, row) == is_certain(@supply, @human, @steps, seat, row)
-  } by {
-    settles_when_certain(self, seat, row)
-  }
-
+  proof settles_when_certain(self, seat)
   certainty = @knowledge.deduce(seat, @knowledge.view(seat, @row))
   var heard = @knowledge
   heard.hear(seat, certainty)
@@ -337,69 +331,12 @@ pub fn Round.play_computer(edit self, swap: Swap?) {
   @play(move, heard)
 }
 
-// What a player does who doesn't name their hat.
-pub spec fn quiet_move(swap: Swap?) -> Move {
-  if swap is some(wanted) { :swap(wanted) } else { :pass }
-}
-
-// True if this is the `earlier` round, with one more step in which `move` was played.
-pub spec fn Round.follows(self, earlier: Round, move: Move) -> Bool {
-  last = @steps.last() else return false
-  @steps == earlier.steps + [last]
-    and last.turn == earlier.turn
-    and last.known_before == earlier.knowledge
-    and @supply == earlier.supply
-    and @human == earlier.human
-    and @dealt == earlier.dealt
-    and @hinted_steps == earlier.hinted_steps
-    and move == match last.event {
-      :named(said, _) => Move.name(said)
-      :swapped(swap) => Move.swap(swap)
-      :passed => Move.pass
-    }
-}
-
-// True if the row matches the real one at every hat that the watcher has seen.
-spec fn Round.looks_real_to(self, watcher: Seat, row: Row) -> Bool {
-  every seat: Seat {
-    if @knowledge.seen[watcher][seat] { row[seat] == @row[seat] }
-  }
-}
-
-// Certainty as Knowledge works it out is certainty as the round's history defines it.
-proof fn settles_when_certain(round: Round, seat: Seat, row: Row) {
-  claim round.knowledge.settles(seat, row)
-    == is_certain(round.supply, round.human, round.steps, seat, row)
-}
-
-// True if the mover would have spoken up, or kept quiet, in the same way with the hats in `row`.
-spec fn Round.sounds_right(self, mover: Seat, move: Move, row: Row) -> Bool {
-  mover == @human or (move is :name(_)) == is_certain(@supply, @human, @steps, mover, row)
-}
-
 fn Round.current_turn(self) -> Turn { @turn else panic("the round is over") }
 
 // `heard` is what everyone knows once they've heard the move, but before it's carried out.
 fn Round.play(edit self, move: Move, take heard: Knowledge) {
-  proved require heard.rows.has(@row)
-  proved require if @turn is some(turn) and turn.seat != @human and move is :name(said) {
-    said == @row[turn.seat]
-  }
-
-  proved require if @turn is some(turn) and move is :swap(swap) {
-    may_swap(@steps, turn.seat, swap)
-  }
-
-  proved require heard.seen == @knowledge.seen
-  proved require heard.rows == @knowledge.rows.filter(row => heard.rows.has(row))
-  proved require if @turn is some(turn) {
-    every row: Row {
-      if move is not :name(_) or row[turn.seat] == @row[turn.seat] {
-        heard.rows.has(row) == (@knowledge.rows.has(row) and @sounds_right(turn.seat, move, row))
-      }
-    }
-  }
-
+  proved require if @turn is some(turn) { @may_play(turn.seat, move) }
+  proved require @is_rightly_heard(move, heard)
   claim @follows(old self, move)
 
   turn = @current_turn()
@@ -417,47 +354,9 @@ fn Round.play(edit self, move: Move, take heard: Knowledge) {
     :pass => :passed
   }
 
-  step = Step { turn, event, known_before }
-
-  // The open rows are those that were heard, carried across the step, that have any hat it showed.
-  prove every row: Row {
-    @knowledge.rows.has(row)
-      == ((old heard).rows.has(across(step, row))
-        and (move is not :name(_) or row[turn.seat] == @row[turn.seat]))
-  }
-
-  @steps.push(step)
-  prove @steps[..@steps.size - 1] == old @steps
-  prove every row: Row {
-    @knowledge.rows.has(row) == is_possible(@supply, @human, @steps, row)
-  }
-
-  // The rows that survive the step keep their order.
-  spec last = @steps[@steps.size - 1]
-  spec earlier = old @knowledge.rows
-  spec kept = if move is :name(_) { @knowledge.rows } else { (old heard).rows }
-  prove kept == earlier.filter(row => kept.has(row)) by {
-    if move is :name(_) { sifted_twice(earlier, (old heard).rows, kept) }
-  }
-
-  prove kept == earlier.filter(row => is_possible(@supply, @human, @steps, across(last, row))) by {
-    filter_same(
-      earlier,
-      row => kept.has(row),
-      row => is_possible(@supply, @human, @steps, across(last, row)),
-    )
-  }
-
-  prove @knowledge.rows == kept.map(row => across(last, row))
-
+  @steps.push(Step { turn, event, known_before })
+  proof rows_follow_step(old self, move, old heard, @steps, @knowledge.rows)
   @turn = turn_after(turn, @steps)
-}
-
-// Naming a hat sifts the rows twice, as it's heard and as it's shown. The second sieve is enough.
-proof fn sifted_twice(rows: [Row], first: [Row], second: [Row]) {
-  require every row in second { first.has(row) }
-  claim rows.filter(row => first.has(row)).filter(row => second.has(row))
-    == rows.filter(row => second.has(row))
 }
 
 fn turn_after(last: Turn, steps: [Step]) -> Turn? {
@@ -469,4 +368,68 @@ fn turn_after(last: Turn, steps: [Step]) -> Turn? {
   }
 
   none
+}
+
+// The rest of this file defines terms for the claims above, and none of it runs.
+
+pub spec fn Round.real_row(self) -> Row { @row }
+
+// What a player does who doesn't name their hat.
+pub spec fn quiet_move(swap: Swap?) -> Move {
+  if swap is some(wanted) { :swap(wanted) } else { :pass }
+}
+
+// True if this is the `previous` round, with one more step in which `move` was played.
+pub spec fn Round.follows(self, previous: Round, move: Move) -> Bool {
+  newest = @steps.last() else return false
+  @steps == previous.steps + [newest]
+    and newest.turn == previous.turn
+    and newest.known_before == previous.knowledge
+    and @supply == previous.supply
+    and @human == previous.human
+    and @dealt == previous.dealt
+    and @hinted_steps == previous.hinted_steps
+    and move == match newest.event {
+      :named(said, _) => Move.name(said)
+      :swapped(swap) => Move.swap(swap)
+      :passed => Move.pass
+    }
+}
+
+// True if the row matches the real one at every hat that the watcher has seen.
+spec fn Round.looks_real_to(self, watcher: Seat, row: Row) -> Bool {
+  every seat: Seat {
+    if @knowledge.seen[watcher][seat] { row[seat] == @row[seat] }
+  }
+}
+
+// True if the rules allow any swap that the move orders, and a rival names only its real color.
+spec fn Round.may_play(self, mover: Seat, move: Move) -> Bool {
+  match move {
+    :name(said) => mover == @human or said == @row[mover]
+    :swap(swap) => may_swap(@steps, mover, swap)
+    :pass => true
+  }
+}
+
+// True if `heard` is what's known now, less the rows in which the move would have sounded
+// different. The rest keep their order. A row that a named hat is about to rule out may stay or go.
+spec fn Round.is_rightly_heard(self, move: Move, heard: Knowledge) -> Bool {
+  heard.rows.has(@row)
+    and heard.seen == @knowledge.seen
+    and heard.rows == @knowledge.rows.filter(row => heard.rows.has(row))
+    and if @turn is some(turn) {
+      every row: Row {
+        if move is not :name(_) or row[turn.seat] == @row[turn.seat] {
+          heard.rows.has(row) == (@knowledge.rows.has(row) and @sounds_right(turn.seat, move, row))
+        }
+      }
+    } else {
+      true
+    }
+}
+
+// True if the mover would have spoken up, or kept quiet, in the same way with the hats in `row`.
+spec fn Round.sounds_right(self, mover: Seat, move: Move, row: Row) -> Bool {
+  mover == @human or (move is :name(_)) == is_certain(@supply, @human, @steps, mover, row)
 }
