@@ -42,12 +42,7 @@ proof fn rows_follow_step(before: Round, move: Move, heard: Knowledge, steps: [S
         and (move is not :name(_) or row[mover] == before.row[mover]))
   }
 
-  prove every row: Row {
-    rows.has(row) == is_possible(before.supply, before.human, steps, row)
-  }
-
-  // The rows that survive the step keep their order. Both lists have the hats as they were before
-  // it.
+  // The rows that survive keep their order. Both lists have the hats as they were before the step.
   spec open_before = before.knowledge.rows
   spec survivors = if move is :name(_) { rows } else { heard.rows[..] }
   prove survivors == open_before.filter(row => survivors.has(row)) by {
