@@ -22,42 +22,39 @@
    changes nothing.
 
 ## Other rules that a player would notice
-- Everyone hears which two seats trade, and nobody sees the hats move.
+**Rivals**
 - A rival names its hat only on its own turn, even if it becomes certain with no turn left.
-- Rivals read nothing into your choice of move, since you may bluff. They learn only the color of
-  your hat when you name it.
-- A rival who passes or swaps is known not to be certain. Which swap it picks depends only on public
-  knowledge and chance, so it's no further clue.
+- Rivals read nothing into any move of yours, since you may bluff. When you name your hat, they
+  learn only its color.
 - A rival picks the swap that most helps it and hinders the others, if any does. In the first lap it
   often holds back: Basil is the quickest to swap, and Ada the slowest.
-- A hat that's been held up stays on its head, and can't be swapped. A player who never names their
-  hat scores 0, less the cost of any hint.
-- The board remembers for you. A hat that you saw before it moved onto or behind you is marked `seen`.
-- `hint`, on your turn, gives the account's "seen" row and reasons for that turn. Then it gives
-  your color, or else the chance of each one that's possible, in the order red, blue, green.
+
+**Rounds and scores**
+- The supplies, as red, blue and green, are 3-3-0, 4-3-0, 4-2-1, 3-2-1 and 2-2-2, in that order.
+- The board marks a hat `seen` if you saw it before it moved onto or behind you.
+- The score table puts the highest total first, and lists players who are level as they stood in the
+  first round. A tie for the win stands.
+
+**Hints**
+- A hint gives the account's "seen" row and reasons for that turn. Then it gives your color, or else
+  the chance of each one that's possible, in the order red, blue, green.
 - A chance is taken over the deals that fit all that you know, and each counts once for every way of
   drawing it from the box. It's rounded to a whole percent, halves up, whatever the total then is.
 - A hint's table has a row for `pass`, and then one for each swap that you may order, by seats. It
   has a column for each player, you included, who hasn't named their hat and has a turn to come
-  after this one. It's left out if you can't swap, or if there's no such player.
-- A cell is the chance that the player is certain straight after that move, before anyone else
-  moves. That includes what they'd learn from a hat that the swap brings into their sight.
-- The first hint in a round costs 1 point, whether or not you name your hat, and later ones are
-  free. It counts in the score table and the verdict, but not in a step's own "+5" or "-5".
-- A hint isn't a step, doesn't use your turn or your swap, and isn't heard by rivals. Between rounds
-  it isn't understood. The account has one line at each step before which you took any.
-- `why` and a round's number, at any prompt, prints the account of a round that's over, under a
-  heading that gives the round and its supply. The same prompt follows, with no new board. A round
-  that hasn't begun, or is being played, "has no account yet", and gets no list of public steps.
-- `why` followed by anything else, or alone on your turn, is told to give one round from 1 to 5.
-  Alone after a round, it prints that round's account under a heading with no number.
-- After each round, the back player walks to the front. You stand in seats 3, 2, 1, 5 and 4.
-- The supplies, as red, blue and green, are 3-3-0, 4-3-0, 4-2-1, 3-2-1 and 2-2-2, in that order.
-- The highest total wins, and a tie stands. The score table puts the highest total first, and lists
-  players who are level as they stood in the first round.
-- A line that isn't understood, a refused swap or a color that isn't in the supply costs nothing,
-  and you're asked again. Case doesn't matter, `name red` is the same as `red`, and `?` as `help`.
-- Between rounds only a blank line goes on. The end of the input is the same as `quit`, which exits
-  with 0. Nothing is saved.
-- A seed deals the same hats however you play. The first line printed gives the seed. This is a game
-  for one, so replay matters more than cheating.
+  after this one. It's left out if you can't swap, or if there's no such player. A cell counts what
+  the player would learn from a hat that the swap brings into their sight, but no later move.
+- A hint costs its point even if you never name your hat, which otherwise scores 0.
+- The account has one line at each step before which you took any hints, and the first has the cost.
+
+**Accounts by number**
+- The heading gives the round and its supply. The same prompt follows, with no new board.
+- A round that hasn't begun, or is being played, "has no account yet", and gets no list of public
+  steps.
+- `why` followed by anything but one round from 1 to 5, or alone on your turn, is told to give one.
+
+**Typing**
+- A line that isn't understood or a move that's refused costs nothing, and you're asked again. Case
+  doesn't matter, `name red` is the same as `red`, and `?` as `help`.
+- Between rounds only a blank line goes on, and `hint` isn't understood.
+- The end of the input is the same as `quit`, which exits with 0. Nothing is saved.
