@@ -1,7 +1,7 @@
-// The course of a game: its options, prompts, rounds and ending. scenes/ has the other tests that
-// run main, on hints, accounts and generated sessions.
+// The course of a game: its options, prompts, rounds and ending. The other tests that run main are
+// in sessions.tests, readme.tests and the files whose names end in _scenes.
 import server/scenarios { run_command }
-import ./scenes/harness { answer, goodbye, last_offer, offer, play, run, turn_prompt, with_game }
+import ./harness { answer, goodbye, last_offer, offer, play, run, turn_prompt, with_game }
 
 const no_swap = "Your turn: red, blue or pass?\n"
 const won_by_basil = "blue\n\nblue\n\nblue\n\nblue\n\ngreen\n"  // With seed 4.

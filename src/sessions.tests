@@ -1,10 +1,10 @@
 // Whole games, from generated sessions of typing. Each is read by the referee, or compared with the
 // same game with no hints or no accounts by number.
 import server/scenarios
-import ../game { RoundIndex }
-import ../hats { Color, Seat }
-import ../referee
+import ./game { RoundIndex }
 import ./harness { headings, play, with_game }
+import ./hats { Color, Seat }
+import ./referee
 
 type Typed = pass | name(Color) | swap(Seat, Seat) | help | hint
 type Session = List<Typed> where it.size <= 40

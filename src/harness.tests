@@ -1,6 +1,6 @@
 // Runs the real main on a simulated machine, and picks out parts of what it prints.
 import server/scenarios { run_command }
-import ../main
+import ./main
 
 pub const turn_prompt = "Your turn: red, blue, swap SEAT SEAT or pass?\n"
 pub const offer = "\nType why to see who knew what, or press Enter for the next round.\n"

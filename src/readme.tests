@@ -1,7 +1,7 @@
 import server/scenarios
 import ./harness { play, with_game }
 
-const readme: [u8] = embed "../../README.md"
+const readme: [u8] = embed "../README.md"
 
 test "the README's example runs as shown" with scenarios {
   page = readme.utf8() else panic("the README isn't UTF-8")
